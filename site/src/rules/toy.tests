@@ -1,0 +1,50 @@
+import ./mechanics { Motion, Pair }
+import ./setup { Setup }
+
+fn striding(setup: Setup) -> Walker {
+  angles = Pair { stance: -0.3, swing: 0.3 }
+  Walker { setup, motion: Motion { angles, rates: Pair { stance: 1.8, swing: 1.0 } } }
+}
+
+test "a move that's too fast is slowed to what the slope paid for" {
+  var toy = Toy(striding(Setup {}))
+  honest = toy.walker.next()
+  toy.coast(honest.slowed(1.1))
+  expect toy.walker.motion.angles == honest.motion.angles
+  expect toy.walker.motion.rates.stance.is_near(honest.motion.rates.stance * 1.1 * 0.9, 1e-9)
+}
+
+test "a toy at rest can't stand itself up straighter" {
+  resting = striding(Setup { slope: 0 }).slowed(0.0)
+  var toy = Toy(resting)
+  toy.coast(Walker { ..resting, motion: Motion {} })
+  expect toy.walker == resting
+}
+
+test "a hand is credited for a push, and isn't for slowing the toy" {
+  moving = striding(Setup {})
+  resting = moving.slowed(0.0)
+  var toy = Toy(resting)
+  toy.handle(moving)
+  expect (toy.from_hand, toy.lost) == (moving.energy().held, 0)
+  toy.handle(resting)
+  expect toy.from_hand == moving.energy().held
+  expect toy.lost == moving.energy().held - resting.energy().held
+}
+
+test "the brakes only ever trim rounding off what the equations propose" (setup: Setup) {
+  var toy = Toy(striding(setup))
+  for _ in 0..300 {
+    if toy.walker.fall() is not none { return }
+    proposed = toy.walker.next()
+    toy.coast(proposed)
+    expect toy.walker.motion.angles == proposed.motion.angles
+    expect proposed.energy().held - toy.walker.energy().held <= 100
+  }
+}
+
+test "a level ramp gives nothing" {
+  var toy = Toy(striding(Setup { slope: 0 }))
+  for _ in 0..120 { toy.coast(toy.walker.next()) }
+  expect toy.from_slope == 0 and toy.lost > 0
+}

@@ -1,0 +1,99 @@
+// The toy at one place on the ramp, and what the equations say that it does next.
+import ./mechanics { Machine, Motion, Pair, meters }
+import ./setup { Leg, Setup }
+import ./vector { Vector }
+
+pub const ticks_a_second = 120
+pub const tick_seconds = 1.0 / F64(ticks_a_second)
+
+// With the legs closer to upright than this, the feet are passing each other, and can't land.
+const least_landing_lean = 0.01
+const flat_on_the_clay = 1.3
+
+// The two ends of the body that can hit the clay, in meters from the hip.
+const chin = Vector { x: 0.47, y: 0.04 }
+const tail_tip = Vector { x: -0.62, y: 0.0 }
+
+pub type Fall = on_nose | on_tail
+
+// `foot` is where the standing foot is, in millimeters down the ramp.
+pub data Walker { setup: Setup, stance: Leg = :left, foot: Int = 0, motion: Motion }
+
+// The mechanics' energies in whole microjoules, so that they add up exactly.
+pub data Energy { held: Int, descent: Int }
+
+fn microjoules(joules: F64) -> Int {
+  (joules * 1e6).round().to_int() else panic("the toy's energy isn't a number")
+}
+
+fn Walker.machine(self) -> Machine { Machine(@setup, @stance) }
+
+pub fn Walker.energy(self) -> Energy {
+  energies = @machine().energies(@motion, meters(@foot))
+  Energy { held: microjoules(energies.held), descent: microjoules(energies.descent) }
+}
+
+// In meters, from the top of the ramp.
+pub fn Walker.hip(self) -> Vector { @machine().hip(@motion.angles) + Vector { x: meters(@foot) } }
+
+pub fn Walker.angle_of(self, leg: Leg) -> F64 {
+  if leg == @stance { @motion.angles.stance } else { @motion.angles.swing }
+}
+
+// The walker one tick later.
+pub fn Walker.next(self) -> Walker {
+  claim result.setup == @setup
+  claim if result.stance == @stance { result.foot == @foot } else { result.foot > @foot }
+
+  machine = @machine()
+  swung = machine.advanced(@motion, tick_seconds)
+  share = landing_share(@motion.angles, swung.angles) else return Walker { ..self, motion: swung }
+  landed = @landing(machine.advanced(@motion, tick_seconds * share))
+  rest = tick_seconds * (1.0 - share)
+  Walker { ..landed, motion: landed.machine().advanced(landed.motion, rest) }
+}
+
+// How far between these poses the leading foot comes down on the clay, if it does. The feet are
+// alike, so both touch when the legs mirror each other, which is when the body is level.
+fn landing_share(from: Pair, to: Pair) -> F64? {
+  lands = from.stance > least_landing_lean and from.body() < 0.0 and to.body() >= 0.0
+  if lands { from.body() / (from.body() - to.body()) } else { none }
+}
+
+fn Walker.landing(self, touching: Motion) -> Walker {
+  claim result.setup == @setup and result.stance != @stance and result.foot > @foot
+
+  lean = touching.angles.stance
+  mirrored = Motion { ..touching, angles: Pair { stance: lean, swing: -lean } }
+
+  // The hip is midway between the feet.
+  stride = (2000.0 * @machine().hip(mirrored.angles).x).round().to_int_clamped(1, 2000)
+  Walker {
+    setup: @setup,
+    stance: @stance.other(),
+    foot: @foot + stride,
+    motion: @machine().landed(mirrored),
+  }
+}
+
+pub fn Walker.fall(self) -> Fall? {
+  angles = @motion.angles
+  height = @hip().y
+  up = Vector.leaning(-angles.body())
+  if height + chin.dot(up) <= 0.0 or angles.stance > flat_on_the_clay { return :on_nose }
+  if height + tail_tip.dot(up) <= 0.0 or angles.stance < -flat_on_the_clay { return :on_tail }
+  none
+}
+
+// A positive impulse flicks the tail up. It's in newton meter seconds.
+pub fn Walker.flicked(self, impulse: F64) -> Walker {
+  claim result.setup == @setup and result.stance == @stance and result.foot == @foot
+
+  Walker { ..self, motion: @machine().twisted(@motion, impulse) }
+}
+
+pub fn Walker.slowed(self, share: F64) -> Walker {
+  claim result.setup == @setup and result.stance == @stance and result.foot == @foot
+
+  Walker { ..self, motion: Motion { ..@motion, rates: @motion.rates * share } }
+}
