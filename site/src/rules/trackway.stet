@@ -1,0 +1,34 @@
+// The prints in the clay.
+import ./setup { Leg }
+
+// `at` is in millimeters down the ramp, and `stride` is how far that is from the print before.
+pub data Print { key number: Int, leg: Leg, at: Int, stride: Int }
+
+// Prints are numbered from 1. Each is by the other foot, and further down the ramp than the last.
+pub type Trackway { pub readonly prints: List<Print> }
+  claim every i in 0..@prints.size { @prints[i].number == i + 1 and @prints[i].stride > 0 }
+  claim every i in 1..@prints.size {
+    @prints[i].leg != @prints[i - 1].leg and @prints[i].at == @prints[i - 1].at + @prints[i].stride
+  }
+
+pub fn Trackway.new() -> Trackway { Trackway { prints: [] } }
+
+// The foot that came down last, and where. A walk starts on the left foot, at the top of the ramp.
+pub fn Trackway.last_leg(self) -> Leg { @prints.last()?.leg else :left }
+pub fn Trackway.length(self) -> Int { @prints.last()?.at else 0 }
+
+pub fn Trackway.stamp(edit self, leg: Leg, at: Int) {
+  proved require leg != @last_leg() and at > @length()
+  claim @prints.size == old @prints.size + 1 and @prints[..old @prints.size] == old @prints
+  claim @last_leg() == leg and @length() == at
+
+  @prints.push(Print { number: @prints.size + 1, leg, at, stride: at - @length() })
+}
+
+// The prints from one place on the ramp up to another.
+pub fn Trackway.between(self, from: Int, to: Int) -> [Print] {
+  rest = @prints[@prints.partition_point(print => print.at < from)..]
+  rest[..rest.partition_point(print => print.at <= to)]
+}
+
+pub fn latest(prints: [Print], count: Size) -> [Print] { prints[max(prints.size - count, 0)..] }

@@ -1,0 +1,77 @@
+// One trip down the ramp, from the nudge to the tumble. It keeps the rule that each landing leaves
+// exactly one print.
+import ./setup { Setup }
+import ./mechanics { Motion }
+import ./toy { Toy, slope_work }
+import ./trackway { Trackway }
+import ./walker { Fall, Walker }
+
+pub type Walk {
+  pub readonly toy: Toy,
+  pub readonly trackway: Trackway = Trackway(),
+  pub readonly fall: Fall? = none,
+  // How many prints there were when a hand last touched the toy or its ramp.
+  pub readonly touched_at: Size = 0,
+}
+  // The toy is always standing in its newest print.
+  claim @trackway.last_leg() == @toy.walker.stance and @trackway.length() == @toy.walker.foot
+
+pub fn Walk.new(setup: Setup, motion: Motion) -> Walk {
+  claim result.trackway.prints.is_empty()
+
+  Walk { toy: Toy(Walker { setup, motion }) }
+}
+
+pub fn Walk.setup(self) -> Setup { @toy.walker.setup }
+
+pub fn Walk.tick(edit self) {
+  // A landing puts the weight on the other leg. That adds one print, and nothing else does.
+  spec earlier = old @trackway.prints
+  claim if @toy.walker.stance == old @toy.walker.stance {
+    @trackway.prints == earlier
+  } else {
+    @trackway.prints.size == earlier.size + 1 and @trackway.prints[..earlier.size] == earlier
+  }
+
+  // Left alone, the toy gains no more than the slope gives it.
+  spec was = old @toy.walker
+  claim @toy.walker.energy().held <= was.energy().held + slope_work(was, @toy.walker)
+  claim @toy.from_hand == old @toy.from_hand and @setup() == old @setup()
+
+  if @fall is not none { return }
+  stood_on = @toy.walker.stance
+  @toy.coast(@toy.walker.next())
+  if @toy.walker.stance != stood_on { @trackway.stamp(@toy.walker.stance, @toy.walker.foot) }
+  @fall = @toy.walker.fall()
+}
+
+pub fn Walk.flick(edit self, impulse: F64) {
+  claim @trackway == old @trackway and @toy.from_slope == old @toy.from_slope
+
+  if @fall is not none { return }
+  @toy.handle(@toy.walker.flicked(impulse))
+  @touched_at = @trackway.prints.size
+}
+
+pub fn Walk.adjust(edit self, setup: Setup) {
+  claim @setup() == setup
+  claim @trackway == old @trackway and @toy.from_slope == old @toy.from_slope
+
+  if setup == @setup() { return }
+  @toy.handle(Walker { ..@toy.walker, setup })
+  @touched_at = @trackway.prints.size
+}
+
+// Goes on to the next landing, and returns false if there's a tumble first.
+pub fn Walk.take_step(edit self) -> Bool {
+  count = @trackway.prints.size
+
+  // A toy that has teetered on one foot for ten seconds isn't walking.
+  for _ in 0..10 * walker.ticks_a_second {
+    @tick()
+    if @fall is not none { return false }
+    if @trackway.prints.size > count { return true }
+  }
+
+  false
+}
