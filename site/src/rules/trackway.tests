@@ -1,4 +1,4 @@
-pub fn trackway_of(strides: [Int]) -> Trackway {
+fn trackway_of(strides: [Int]) -> Trackway {
   var trackway = Trackway()
   for stride in strides {
     trackway.stamp(trackway.last_leg().other(), trackway.length() + stride)

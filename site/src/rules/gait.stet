@@ -1,0 +1,99 @@
+// Reads a gait from the prints alone, as someone who had dug them up would.
+import ./trackway { Print, latest }
+
+// Two strides count as the same if they're within this many millimeters.
+pub const tolerance = 3
+
+pub type Period = Int where 1 <= it <= 8
+
+// Shorter strides than this can dwindle away to nothing without ever leaving the tolerance.
+pub const shortest_full_stride = 80
+
+// A toy gets this many steps to settle after a touch. After that, it's scrambling if its last few
+// strides differ by this many millimeters and don't repeat.
+const steps_to_settle = 24
+const scramble_spread = 20
+
+pub type Gait = settling | shuffle | waddle | limp | jig | scramble
+
+// `period` is how many strides a repeating gait takes to come round.
+pub data Reading { gait: Gait, period: Period? = none }
+
+// A pattern has to show twice, and for four strides more.
+pub fn strides_needed(period: Period) -> Size { 2 * period + 4 }
+
+// Any two recent strides that fall on the same beat are within 3 mm, so a slow drift doesn't pass.
+spec fn repeats_every(period: Period, prints: [Print]) -> Bool {
+  first = prints.size - (2 * period + 4)
+  first >= 0 and every later in first..prints.size {
+    every earlier in first..later {
+      (later - earlier) % period != 0 or -3 <= prints[later].stride - prints[earlier].stride <= 3
+    }
+  }
+}
+
+fn repeats(prints: [Print], period: Period) -> Bool {
+  claim result == repeats_every(period, prints)
+
+  first = prints.size - strides_needed(period)
+  if first < 0 { return false }
+  for later in first..prints.size {
+    for earlier in first..later {
+      is_same_beat = (later - earlier) % period == 0
+      if is_same_beat and (prints[later].stride - prints[earlier].stride).abs() > tolerance {
+        return false
+      }
+    }
+  }
+
+  true
+}
+
+fn shortest_period(prints: [Print]) -> Period? {
+  claim if result is some(period) { repeats_every(period, prints) }
+  claim every shorter in 1..(result else 9) { not repeats_every(shorter, prints) }
+
+  for period in 1..=8 {
+    if repeats(prints, period) { return period }
+  }
+
+  none
+}
+
+table gait_with(period: Period) -> Gait {
+  1    => :waddle
+  2    => :limp
+  else => :jig
+}
+
+// `touched_at` is how many of the prints were there when a hand last touched the toy.
+pub fn read_gait(prints: [Print], touched_at: Size) -> Reading {
+  claim if result.period is some(period) { repeats_every(period, prints) }
+  claim (result.gait is :waddle | :limp | :jig) == (result.period is not none)
+
+  // Even steps are never called a limp or a jig, and nor is a limp called a jig.
+  claim if result.gait == :waddle { repeats_every(1, prints) }
+  claim if result.gait == :limp { repeats_every(2, prints) and not repeats_every(1, prints) }
+  claim if result.gait == :jig {
+    not repeats_every(1, prints) and not repeats_every(2, prints)
+  }
+
+  // A pattern of full strides is never missed.
+  claim every period in 1..=8 {
+    if repeats_every(period, prints) and prints[prints.size - 1].stride >= 80 {
+      result.period is not none
+    }
+  }
+
+  last = prints.last() else return Reading { gait: :settling }
+  if last.stride < shortest_full_stride { return Reading { gait: :shuffle } }
+  if shortest_period(prints) is some(period) { return Reading { gait: gait_with(period), period } }
+  has_had_time = prints.size - touched_at >= steps_to_settle
+  Reading {
+    gait: if has_had_time and is_uneven(latest(prints, 8)) { :scramble } else { :settling },
+  }
+}
+
+fn is_uneven(prints: [Print]) -> Bool {
+  prints.any(long => prints.any(short => long.stride - short.stride >= scramble_spread))
+}

@@ -1,0 +1,49 @@
+fn reading_of(strides: [Int], touched_at: Size = 0) -> Reading {
+  var track = trackway.Trackway()
+  for stride in strides {
+    track.stamp(track.last_leg().other(), track.length() + stride)
+  }
+
+  read_gait(track.prints, touched_at)
+}
+
+fn cycled(pattern: [Int], count: Size) -> List<Int> {
+  List.filled_by(count, i => pattern[i % pattern.size])
+}
+
+expect reading_of([]) == Reading { gait: :settling }
+
+test "each gait is named at the stride that completes its evidence" {
+  expect reading_of(cycled([280], 5)).gait == :settling
+  expect reading_of(cycled([280], 6)) == Reading { gait: :waddle, period: 1 }
+  expect reading_of(cycled([300, 250], 7)).gait == :settling
+  expect reading_of(cycled([300, 250], 8)) == Reading { gait: :limp, period: 2 }
+  expect reading_of(cycled([300, 250, 320, 230], 11)).gait == :settling
+  expect reading_of(cycled([300, 250, 320, 230], 12)) == Reading { gait: :jig, period: 4 }
+  expect reading_of(cycled([300, 250, 200], 10)) == Reading { gait: :jig, period: 3 }
+}
+
+test "3 mm is the same stride, and 4 mm isn't" {
+  expect reading_of(cycled([280, 283], 8)).gait == :waddle
+  expect reading_of(cycled([280, 284], 8)).gait == :limp
+}
+
+test "strides that creep by a millimeter at a time don't repeat" {
+  expect reading_of(List.filled_by(40, i => 200 + i)) == Reading { gait: :settling }
+}
+
+test "one odd stride ends a gait, until it has dropped out of the recent ones" {
+  expect reading_of(cycled([280], 10) + [270]).period is none
+  expect reading_of([100, 270, 280, 280, 280, 280, 280, 280]).gait == :waddle
+}
+
+test "uneven strides are a scramble once the toy has had time to settle" {
+  strides = List.filled_by(30, i => 200 + i * i * 7 % 101)
+  expect reading_of(strides, touched_at: 6).gait == :scramble
+  expect reading_of(strides, touched_at: 7).gait == :settling
+}
+
+test "tiny strides are a shuffle, however alike they are" {
+  expect reading_of(cycled([79], 10)) == Reading { gait: :shuffle }
+  expect reading_of(cycled([80], 10)).gait == :waddle
+}
