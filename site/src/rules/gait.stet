@@ -9,10 +9,10 @@ pub type Period = Int where 1 <= it <= 8
 // Shorter strides than this can dwindle away to nothing without ever leaving the tolerance.
 pub const shortest_full_stride = 80
 
-// A toy gets this many steps to settle after a touch. After that, it's scrambling if its last few
-// strides differ by this many millimeters and don't repeat.
+// A toy gets this many steps to settle after a touch. After that, it's scrambling if its strides
+// don't repeat, and one foot's recent ones differ by this many millimeters.
 const steps_to_settle = 24
-const scramble_spread = 20
+const scramble_spread = 15
 
 pub type Gait = settling | shuffle | waddle | limp | jig | scramble
 
@@ -90,10 +90,14 @@ pub fn read_gait(prints: [Print], touched_at: Size) -> Reading {
   if shortest_period(prints) is some(period) { return Reading { gait: gait_with(period), period } }
   has_had_time = prints.size - touched_at >= steps_to_settle
   Reading {
-    gait: if has_had_time and is_uneven(latest(prints, 8)) { :scramble } else { :settling },
+    gait: if has_had_time and is_uneven(latest(prints, 12)) { :scramble } else { :settling },
   }
 }
 
 fn is_uneven(prints: [Print]) -> Bool {
-  prints.any(long => prints.any(short => long.stride - short.stride >= scramble_spread))
+  prints.any(
+    long => prints.any(
+      short => long.leg == short.leg and long.stride - short.stride >= scramble_spread
+    )
+  )
 }

@@ -43,6 +43,11 @@ test "uneven strides are a scramble once the toy has had time to settle" {
   expect reading_of(strides, touched_at: 7).gait == :settling
 }
 
+test "a limp that's still deepening isn't a scramble" {
+  strides = List.filled_by(40, i => if i % 2 == 0 { 300 + i } else { 250 })
+  expect reading_of(strides).gait == :settling
+}
+
 test "tiny strides are a shuffle, however alike they are" {
   expect reading_of(cycled([79], 10)) == Reading { gait: :shuffle }
   expect reading_of(cycled([80], 10)).gait == :waddle
