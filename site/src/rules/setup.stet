@@ -9,7 +9,7 @@ pub type TailWeight = Int where 120 <= it <= 360
 pub type FootCurve = Int where 20 <= it <= 180
 
 pub data Setup {
-  slope: Slope = 30,
+  slope: Slope = 44,
   left_weight: LegWeight = 170,
   right_weight: LegWeight = 170,
   foot_curve: FootCurve = 100,

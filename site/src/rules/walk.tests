@@ -6,7 +6,7 @@ fn pushed(setup: Setup) -> Walk {
 }
 
 test "each thud in the energy account has one print, under the foot that made it" {
-  var walk = pushed(Setup {}), thuds = 0
+  var walk = pushed(Setup { slope: 30 }), thuds = 0
   for _ in 0..1200 {
     lost = walk.toy.lost
     walk.tick()
@@ -38,7 +38,7 @@ test "on a level ramp its strides dwindle until it falls, and then nothing more 
 type Event = wait(u8) | flick(i8) | adjust(Setup)
 
 test "whatever a hand does, only time prints, and the account balances" (events: List<Event>) {
-  var walk = pushed(Setup {})
+  var walk = pushed(Setup { slope: 30 })
   for event in events {
     (prints, from_hand) = (walk.trackway.prints.size, walk.toy.from_hand)
     match event {

@@ -1,0 +1,34 @@
+test "the toy stands still until it's nudged, and takes a change at once" {
+  var session = Session(Setup {})
+  session.turn(:foot_curve, 9999)
+  session.flick(0.01)
+  session.pass(2.0)
+  expect session.walk == nudge.standing(Setup { foot_curve: 180 })
+}
+
+test "a walking toy is eased to a new setting, and stays on its feet" {
+  var session = Session.nudged(Setup {})
+  session.pass(5.001)
+  session.turn(:foot_curve, 180)
+  session.pass(1.0)
+  expect session.walk.setup() == Setup { foot_curve: 140 }
+  session.pass(10.0)
+  expect session.walk.setup() == session.wanted and session.is_walking()
+}
+
+test "a fallen toy takes a change at once, and keeps its trackway" {
+  var session = Session.nudged(Setup { slope: 80 })
+  session.pass(60.0)
+  prints = copy session.walk.trackway.prints
+  session.turn(:slope, 10)
+  expect not session.is_walking() and session.walk.setup().slope == 10
+  expect prints.size > 0 and session.walk.trackway.prints == prints
+}
+
+test "even a scramble comes out the same at any frame rate" {
+  var smooth = Session.nudged(Setup { slope: 71 })
+  var jerky = Session.nudged(Setup { slope: 71 })
+  for _ in 0..2561 { smooth.pass(1.0 / 128.0) }
+  for _ in 0..197 { jerky.pass(13.0 / 128.0) }
+  expect smooth.walk == jerky.walk
+}
