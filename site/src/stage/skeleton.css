@@ -1,0 +1,12 @@
+.wood { fill: var(--birch); stroke: var(--birch-edge); stroke-width: 4; stroke-linejoin: round; stroke-linecap: round }
+.far-side { --birch: #c9a56f }
+.dowel-edge { fill: none; stroke-width: 20 }
+.dowel { fill: none; stroke: var(--birch); stroke-width: 12 }
+.grain { fill: none; stroke: #d6b277; stroke-width: 3 }
+.teeth { fill: #fffaf0; stroke-width: 3 }
+.peg { fill: #b98a52; stroke-width: 3 }
+.bead { fill: #e2604a; stroke: #3a220e }
+.eye { fill: #2a1a0e }
+.glint { fill: #fffaf0; stroke: none }
+.dazed { stroke: #2a1a0e; stroke-width: 9 }
+.shadow { fill: var(--clay-dark); opacity: 0.16 }

@@ -1,0 +1,35 @@
+// The side view, which follows the dinosaur down its ramp. A unit of the drawing is a millimeter.
+import ../play
+import ./backdrop { Backdrop }
+import ./ramp { Ramp }
+import ./skeleton { Skeleton }
+
+const width = 2000.0
+const height = 960.0
+
+// The spot on the ramp that's under the hip stays here.
+const center_x = 1300.0
+const center_y = 765.0
+
+pub view Stage() {
+  live walker = play.current.walk.toy.walker
+  live travel = @walker.hip().x * 1000.0
+
+  <div class="stage">
+    <svg
+      viewBox="0 0 {width} {height}"
+      preserveAspectRatio="xMaxYMid slice"
+      role="img"
+      aria-label="A wooden dinosaur skeleton on a ramp of clay"
+    >
+      <Backdrop travel={@travel}/>
+      <g
+        id="tilt"
+        transform="translate({center_x} {center_y}) rotate({@walker.setup.slope_degrees()})"
+      >
+        <Ramp travel={@travel}/>
+        <Skeleton walker={@walker} has_fallen={play.current.walk.fall is not none}/>
+      </g>
+    </svg>
+  </div>
+}
