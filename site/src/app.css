@@ -17,4 +17,4 @@ main > header {
 
 h1 { font-size: 1.9rem }
 header p { color: var(--muted-foreground) }
-.theater { display: grid; gap: 0.75rem; align-content: start; min-width: 0 }
+.theater, .bench { display: grid; gap: 0.75rem; align-content: start; min-width: 0 }

@@ -1,12 +1,94 @@
-import test_tabs { css, open_tab, wait }
+import test_tabs { becomes_true, css, wait }
+import ./helpers { attribute, numbers_in, open_toy, verdict, verdict_detail }
 
 with test_tabs
 
 test "the clay is smooth until the dinosaur is nudged" {
-  tab = open_tab("/")
+  tab = open_toy()
   wait(2s)
   expect tab.count(css(".stage .print")) == 0
+  expect verdict(tab) == "Give it a nudge" and tab.is_disabled("Pause")
   tab.click("Nudge")
   wait(1700ms)
   expect tab.count(css(".stage .print")) == 3
+}
+
+test "it settles into a waddle, and limps once a weight is slid down" {
+  tab = open_toy()
+  tab.click("Nudge")
+  wait(2s)
+  expect verdict(tab) == "Finding its feet"
+  wait(10s)
+  expect (verdict(tab), verdict_detail(tab)) == ("Waddle", "Steady steps of 323 mm.")
+  tab.type("Left leg's weight", "260")
+  wait(20s)
+  expect verdict(tab) == "Limp"
+  expect verdict_detail(tab) == "A long step of 331 mm, then a short one of 313 mm."
+}
+
+test "a light flick upsets a waddle, and it recovers" {
+  tab = open_toy()
+  tab.click("Flick the tail")
+  wait(10s)
+  expect verdict(tab) == "Waddle"
+  tab.click("Flick the tail")
+  expect becomes_true(2s, () => verdict(tab) == "Finding its feet")
+  expect becomes_true(10s, () => verdict(tab) == "Waddle")
+}
+
+test "a steep ramp ends in a nosedive, and the next nudge gets fresh clay" {
+  tab = open_toy()
+  tab.type("Tilt", "80")
+  expect numbers_in(attribute(tab, "#tilt", "transform")).last() == 8.0
+  tab.click("Nudge")
+  expect becomes_true(20s, () => verdict(tab) == "Nosedive!")
+  expect tab.is_disabled("Flick the tail") and tab.is_disabled("Pause")
+  tab.press("f")
+  tab.press("p")
+  tab.click("Reset all")
+  expect verdict(tab) == "Nosedive!" and tab.count(css(".stage .print")) > 0
+  tab.click("Nudge from the top")
+  expect tab.count(css(".stage .print")) == 0
+  expect becomes_true(10s, () => verdict(tab) == "Waddle")
+}
+
+test "a pause holds it still, and a flick or a nudge ends the pause" {
+  tab = open_toy()
+  tab.press("n")
+  wait(1s)
+  tab.press("p")
+  place = attribute(tab, "#ground", "transform")
+  wait(2s)
+  expect attribute(tab, "#ground", "transform") == place and tab.is_visible("Resume")
+  tab.press(each("p", "f", "n"))
+  wait(2s)
+  expect tab.count(css(".stage .print")) >= 3 and tab.is_visible("Pause")
+}
+
+test "slow is a quarter of the speed, and fast is three times" {
+  tab = open_toy()
+  (pace, time) = each(("Slow", 6500ms), ("Fast", 650ms))
+  tab.click(pace)
+  tab.click("Nudge")
+  wait(time)
+  expect tab.count(css(".stage .print")) == 3
+}
+
+test "each slider moves its own part, and Reset all puts them back" {
+  tab = open_toy()
+  expect tab.is_disabled("Reset all")
+  tab.type("Left leg's weight", "110")
+  tab.type("Right leg's weight", "300")
+  tab.type("Curve of the feet", "50")
+  tab.type("Tail's bead", "333")
+  tab.type("Tilt", "7")
+  expect tab.texts(css(".slider .number"))
+    == ["110 mm down", "300 mm down", "50 mm radius", "333 mm back", "0.7°"]
+  expect numbers_in(attribute(tab, ".left .weight", "transform"))[1].is_near(110.0, 0.1)
+  expect numbers_in(attribute(tab, ".right .weight", "transform"))[1].is_near(300.0, 0.1)
+  expect attribute(tab, ".right .sole", "d").contains("A50")
+  expect attribute(tab, ".bead", "cx") == "-333"
+  tab.click("Reset all")
+  expect tab.texts(css(".slider .number"))
+    == ["170 mm down", "170 mm down", "100 mm radius", "240 mm back", "4.4°"]
 }

@@ -1,20 +1,55 @@
 // The toy that's on the page, and the clock that drives it.
+import ./rules/gait { read_gait }
 import ./rules/session { Session }
-import ./rules/setup { Setup }
+import ./rules/setup { Knob, Setup }
+
+// A steady walker can usually recover from this impulse.
+pub const light_flick = 0.01
+
+pub table Pace | label: Str | rate: F64 {
+  slow         | "Slow"     | 0.25
+  normal       | "Normal"   | 1.0
+  fast         | "Fast"     | 3.0
+}
 
 pub var current = Session(Setup {})
+pub var pace = Pace.normal
+pub var is_paused = false
 
-pub fn nudge() { @current = Session.nudged(@current.wanted) }
+pub live print_count = @current.walk.trackway.prints.size
+pub live reading = read_gait(@current.walk.trackway.prints, @current.walk.touched_at)
+
+pub fn nudge() { set_off(@current.wanted) }
+
+pub fn set_off(setup: Setup) {
+  @current = Session.nudged(setup)
+  @is_paused = false
+}
+
+// Flicking a toy that hasn't set off yet is one more way to nudge it.
+pub fn flick(impulse: F64) {
+  if @current.has_started { @current.flick(impulse) } else { nudge() }
+  @is_paused = false
+}
+
+pub fn turn(knob: Knob, value: Int) { @current.turn(knob, value) }
+
+pub fn reset_knobs() {
+  for knob in Knob.all { turn(knob, Setup {}.get(knob)) }
+}
+
+pub fn set_pace(chosen: Pace) { @pace = chosen }
+pub fn toggle_pause() { @is_paused = @current.is_walking() and not @is_paused }
 
 task keep_time {
-  run while @current.is_walking()
+  run while @current.is_walking() and not @is_paused
 
   var last_frame = await Window.next_frame()
   loop {
     now = await Window.next_frame()
 
     // A hidden tab gets no frames, so a long gap counts as a short one.
-    @current.pass(min(now - last_frame, 250.0) / 1000.0)
+    @current.pass(min(now - last_frame, 250.0) / 1000.0 * @pace.rate)
     last_frame = now
   }
 }

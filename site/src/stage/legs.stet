@@ -74,6 +74,7 @@ view Foot(radius: F64) {
     d="M-34 -6 q22 -26 44 -14 l-22 16 Z M-12 -4 q26 -16 42 4 l-44 12 Z"
   />
   <path
+    class="sole"
     d={
       "M{-@edge.x} {@edge.y} A{radius} {radius} 0 0 0 {@edge.x} {@edge.y} L{@toe.x} {@toe.y}"
         + " q-6 -14 -24 -10 Q28 -44 22 -58 A23 23 0 0 0 -22 -58 Q-26 -40 {-@edge.x - 12.0} {@edge.y - 14.0} Z"

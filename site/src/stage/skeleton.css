@@ -5,7 +5,7 @@
 .grain { fill: none; stroke: #d6b277; stroke-width: 3 }
 .teeth { fill: #fffaf0; stroke-width: 3 }
 .peg { fill: #b98a52; stroke-width: 3 }
-.bead { fill: #e2604a; stroke: #3a220e }
+.bead { fill: var(--bead); stroke: #3a220e }
 .eye { fill: #2a1a0e }
 .glint { fill: #fffaf0; stroke: none }
 .dazed { stroke: #2a1a0e; stroke-width: 9 }

@@ -3,6 +3,7 @@ import ../play
 import ./backdrop { Backdrop }
 import ./ramp { Ramp }
 import ./skeleton { Skeleton }
+import ./verdict { Verdict }
 
 const width = 2000.0
 const height = 960.0
@@ -16,6 +17,7 @@ pub view Stage() {
   live travel = @walker.hip().x * 1000.0
 
   <div class="stage">
+    <Verdict/>
     <svg
       viewBox="0 0 {width} {height}"
       preserveAspectRatio="xMaxYMid slice"

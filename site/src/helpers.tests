@@ -1,0 +1,21 @@
+import test_tabs { BrowserTab, css, open_tab }
+
+// A walk is the same at any frame rate, so the tests use a low one.
+pub fn open_toy() -> BrowserTab {
+  tab = open_tab("/")
+  tab.set_frame_rate(10)
+  tab
+}
+
+pub fn verdict(tab: BrowserTab) -> Text { tab.texts(css(".verdict h2"))[0] }
+pub fn verdict_detail(tab: BrowserTab) -> Text { tab.texts(css(".verdict p"))[0] }
+
+pub fn attribute(tab: BrowserTab, selector: Str, name: Str) -> Text {
+  tab.attribute(css(selector), name) else panic("the attribute is missing")
+}
+
+// Every number in a piece of text, such as a transform.
+pub fn numbers_in(text: Str) -> List<F64> {
+  spaced = text.replace("(", " ").replace(")", " ").replace(",", " ")
+  spaced.words().list().filter_map(word => word.to_float())
+}

@@ -1,0 +1,45 @@
+// The caption in the stage's corner, which says what the dinosaur is doing.
+import ../play
+import ../rules/trackway { latest }
+import ../words
+
+fn title() -> Text {
+  if not play.current.has_started { return "Give it a nudge" }
+  match play.current.walk.fall {
+    some(:on_nose) => "Nosedive!"
+    some(:on_tail) => "Sat on its tail!"
+    none => words.gait_name(play.reading.gait)
+  }
+}
+
+fn detail() -> Text {
+  if not play.current.has_started { return "After that, it's all gravity." }
+  steps = play.print_count.with_noun("step", "steps")
+  match play.current.walk.fall {
+    some(:on_nose) => "After {steps}, its free leg wasn't there to catch it."
+    some(:on_tail) => "After {steps}, it was too slow to get over its foot."
+    none => gait_detail()
+  }
+}
+
+fn gait_detail() -> Text {
+  prints = play.current.walk.trackway.prints
+  strides = latest(prints, play.reading.period else 0).map(print => print.stride).sorted()
+  match play.reading.gait {
+    :settling => "Its strides aren't repeating yet."
+    :shuffle => "The slope gives it too little for a proper stride."
+    :waddle => "Steady steps of {strides[0]} mm."
+    :limp => "A long step of {strides[1]} mm, then a short one of {strides[0]} mm."
+    :jig => "A dance that repeats every {strides.size} steps."
+    :scramble => "Uneven steps, with no pattern to them."
+  }
+}
+
+pub view Verdict() {
+  live gait = if play.current.is_walking() { play.reading.gait.name } else { "none" }
+
+  <div class="verdict" data-gait={@gait}>
+    <h2 aria-live="polite">{title()}</h2>
+    <p>{detail()}</p>
+  </div>
+}
