@@ -18,6 +18,7 @@
 }
 
 html, body { background: var(--paper) }
+h1, h2, h3, p { margin: 0 }
 h1, h2, h3 { font-family: var(--font-heading) }
 
 /* Whatever belongs to one leg has that leg's color. */

@@ -1,6 +1,8 @@
 import ./knobs { RampPanel, SkeletonPanel }
+import ./play
 import ./stage/stage { Stage }
 import ./toolbar { Toolbar }
+import ./tracks { TracksPanel }
 
 view Page() {
   <main on.keydown={toolbar.hear_key(event)}>
@@ -11,6 +13,7 @@ view Page() {
     <div class="theater">
       <Stage/>
       <Toolbar/>
+      <TracksPanel key={play.walks_begun}/>
     </div>
     <div class="bench">
       <SkeletonPanel/>

@@ -15,6 +15,8 @@ input {
   appearance: none;
   background: linear-gradient(#e5c895, #a97b45) center / 100% 6px no-repeat;
   cursor: grab;
+  accent-color: var(--metal);
+  --primary: var(--metal);
 }
 
 input::-webkit-slider-thumb {

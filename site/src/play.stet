@@ -15,6 +15,7 @@ pub table Pace | label: Str | rate: F64 {
 pub var current = Session(Setup {})
 pub var pace = Pace.normal
 pub var is_paused = false
+pub var walks_begun = 0
 
 pub live print_count = @current.walk.trackway.prints.size
 pub live reading = read_gait(@current.walk.trackway.prints, @current.walk.touched_at)
@@ -23,6 +24,7 @@ pub fn nudge() { set_off(@current.wanted) }
 
 pub fn set_off(setup: Setup) {
   @current = Session.nudged(setup)
+  @walks_begun += 1
   @is_paused = false
 }
 

@@ -1,4 +1,6 @@
 .toolbar { --gap: 0.5rem }
+.toolbar > button:not(.primary) { border: 1px solid var(--border); background: var(--sheet) }
+.toolbar > button:not(.primary, :disabled):hover { border-color: var(--primary) }
 kbd { padding: 0 0.3em; border: 1px solid; background: none; color: inherit; font-size: 0.7rem; opacity: 0.6 }
 
 @media (width < 40rem) {

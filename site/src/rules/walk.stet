@@ -24,6 +24,8 @@ pub fn Walk.new(setup: Setup, motion: Motion) -> Walk {
 
 pub fn Walk.setup(self) -> Setup { @toy.walker.setup }
 
+pub fn Walk.crash_site(self) -> F64? { @toy.walker.crash_site(try @fall) }
+
 pub fn Walk.tick(edit self) {
   // A landing puts the weight on the other leg. That adds one print, and nothing else does.
   spec earlier = old @trackway.prints

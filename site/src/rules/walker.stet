@@ -85,6 +85,12 @@ pub fn Walker.fall(self) -> Fall? {
   none
 }
 
+// How far down the ramp the end that it falls on is, in meters.
+pub fn Walker.crash_site(self, fall: Fall) -> F64 {
+  end = if fall == :on_nose { chin } else { tail_tip }
+  @hip().x + end.dot(Vector.leaning(-@motion.angles.body()).turned())
+}
+
 // A positive impulse flicks the tail up. It's in newton meter seconds.
 pub fn Walker.flicked(self, impulse: F64) -> Walker {
   claim result.setup == @setup and result.stance == @stance and result.foot == @foot

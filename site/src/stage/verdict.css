@@ -1,4 +1,4 @@
-.verdict { position: absolute; inset: 1rem auto auto 1.4rem; max-width: 44%; color-scheme: dark; pointer-events: none }
+.verdict { position: absolute; inset: 1rem auto auto 1.4rem; max-width: 44%; pointer-events: none }
 h2 { color: var(--gait-bright, var(--birch)); font-size: clamp(1.4rem, 3vw, 2.6rem); line-height: 1.15 }
 p { color: #dcebe2; font-size: clamp(0.85rem, 1.15vw, 1rem) }
 

@@ -1,0 +1,88 @@
+import test_tabs { BrowserTab, becomes_true, css, wait }
+import ./helpers { attribute, numbers_in, open_toy, verdict, verdict_detail }
+import ./rules/nudge
+import ./rules/setup { Setup }
+
+with test_tabs
+
+fn strides_shown(tab: BrowserTab) -> List<F64> {
+  tab.texts(css(".slab text")).flat_map(text => numbers_in(text))
+}
+
+fn print_position(tab: BrowserTab, number: Int) -> F64 {
+  numbers_in(attribute(tab, "#print-{number}", "transform"))[0]
+}
+
+test "the slab has every landing in order, even with several to a frame" {
+  tab = open_toy()
+  tab.set_frame_rate(4)
+  tab.click("Fast")
+  tab.type("Left leg's weight", "260")
+  tab.click("Nudge")
+  wait(2s)
+  strides = strides_shown(tab)
+  expect strides.size >= 9
+
+  var walk = nudge.nudged(Setup { left_weight: 260 }), total = 0.0
+  for i, stride in strides {
+    expect walk.take_step()
+    total += stride
+    expect print_position(tab, i + 1) == total == F64(walk.toy.walker.foot)
+    expect attribute(tab, "#print-{i + 1}", "class")
+      .contains(if i % 2 == 0 { "right" } else { "left" })
+  }
+
+  expect tab.texts(css(".tally")) == ["{strides.size} prints over {(total / 1000.0).to_fixed(1)} m"]
+}
+
+test "each dot of the chart reads, against its axis, as the stride on the slab" {
+  tab = open_toy()
+  tab.type("Tilt", "71")
+  tab.click("Nudge")
+  wait(5s)
+  axis = tab.texts(css(".rhythm text")).flat_map(text => numbers_in(text))
+  strides = strides_shown(tab)
+  expect tab.count(css(".rhythm circle")) == strides.size > 5
+  for i, stride in strides {
+    y = numbers_in(attribute(tab, "#stride-{i + 1}", "cy"))[0]
+    expect (axis[0] + (axis[2] - axis[0]) * (y - 10.0) / 90.0).is_near(stride, 0.01)
+    expect numbers_in(attribute(tab, "#stride-{i + 1}", "cx"))
+      == [930.0 - 23.5 * F64(strides.size - 1 - i)]
+  }
+}
+
+test "the chart shades the strides that a gait is named from" {
+  tab = open_toy()
+  tab.type("Left leg's weight", "260")
+  tab.click("Nudge")
+  wait(2s)
+  expect tab.count(css(".evidence")) == 0
+  wait(20s)
+  expect tab.has_text(css(".key"), "The 8 shaded strides repeat to within 3 mm.")
+  expect numbers_in(attribute(tab, ".evidence", "width")) == [8.0 * 23.5]
+}
+
+test "looking back stays put while it walks on, and a new walk follows the dinosaur again" {
+  tab = open_toy()
+  expect tab.is_disabled("Look back")
+  tab.click("Nudge")
+  wait(15s)
+  expect tab.count(css("#print-1")) == 0
+  tab.type("Look back", "3")
+  wait(3s)
+  expect tab.count(css("#print-1")) == 1 and tab.count(css(".rhythm circle")) == 3
+  tab.click("Nudge from the top")
+  wait(5s)
+  expect tab.count(css(".rhythm circle")) > 8
+}
+
+test "a tumble leaves its scramble in the clay, and a dent beyond the last print" {
+  tab = open_toy()
+  tab.type("Tilt", "80")
+  tab.click("Nudge")
+  expect tab.count(css(".dent")) == 0
+  expect becomes_true(20s, () => verdict(tab) == "Nosedive!")
+  count = tab.count(css(".rhythm circle"))
+  expect verdict_detail(tab).starts_with("After {count} steps,")
+  expect numbers_in(attribute(tab, ".dent", "transform"))[0] > print_position(tab, count) + 400.0
+}
