@@ -1,11 +1,12 @@
 import ./knobs { RampPanel, SkeletonPanel }
 import ./play
+import ./stage/hand
 import ./stage/stage { Stage }
 import ./toolbar { Toolbar }
 import ./tracks { TracksPanel }
 
 view Page() {
-  <main on.keydown={toolbar.hear_key(event)}>
+  <main on.keydown={if event.key == "Escape" { hand.cancel() } else { toolbar.hear_key(event) }}>
     <header>
       <h1>"The Waddling Fossil"</h1>
       <p>"It has no motor. Nudge it downhill, and alter its legs until it limps or jigs."</p>

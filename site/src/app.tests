@@ -87,7 +87,7 @@ test "each slider moves its own part, and Reset all puts them back" {
   expect numbers_in(attribute(tab, ".left .weight", "transform"))[1].is_near(110.0, 0.1)
   expect numbers_in(attribute(tab, ".right .weight", "transform"))[1].is_near(300.0, 0.1)
   expect attribute(tab, ".right .sole", "d").contains("A50")
-  expect attribute(tab, ".bead", "cx") == "-333"
+  expect numbers_in(attribute(tab, ".bead", "transform"))[0] == -333.0
   tab.click("Reset all")
   expect tab.texts(css(".slider .number"))
     == ["170 mm down", "170 mm down", "100 mm radius", "240 mm back", "4.4°"]

@@ -15,8 +15,6 @@ input {
   appearance: none;
   background: linear-gradient(#e5c895, #a97b45) center / 100% 6px no-repeat;
   cursor: grab;
-  accent-color: var(--metal);
-  --primary: var(--metal);
 }
 
 input::-webkit-slider-thumb {
@@ -26,6 +24,7 @@ input::-webkit-slider-thumb {
   border: 2px solid #4b2e15;
   border-radius: 6px;
   background: var(--metal);
+  box-shadow: none;
 }
 
 input::-moz-range-thumb {
@@ -34,4 +33,5 @@ input::-moz-range-thumb {
   border: 2px solid #4b2e15;
   border-radius: 6px;
   background: var(--metal);
+  box-shadow: none;
 }

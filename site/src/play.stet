@@ -32,6 +32,20 @@ pub fn set_off(setup: Setup) {
 pub fn flick(impulse: F64) {
   if @current.has_started { @current.flick(impulse) } else { nudge() }
   @is_paused = false
+  quiver()
+}
+
+// The tail quivers for as long as this runs.
+pub action quiver() {
+  skip if running
+
+  await sleep(450ms)
+}
+
+// Where a knob has been put, if the toy hasn't caught up with it yet.
+pub fn target_of(knob: Knob) -> Int? {
+  wanted = @current.wanted.get(knob)
+  if wanted == @current.walk.setup().get(knob) { none } else { wanted }
 }
 
 pub fn turn(knob: Knob, value: Int) { @current.turn(knob, value) }

@@ -6,3 +6,6 @@
 .metal { fill: var(--metal); stroke: #3a220e }
 .shine { stroke: white; stroke-width: 6; opacity: 0.6 }
 .screw { fill: #3a220e; stroke: none }
+
+/* The near leg's bones mustn't keep a press from the far leg's weight. */
+.leg { pointer-events: none }

@@ -1,7 +1,9 @@
 // A leg with its weight and its rocker foot, drawn hanging straight down from the hip.
+import ../play
 import ../rules/setup { Leg }
 import ../rules/vector { Vector }
 import ../rules/walker { Walker }
+import ./hand { Grip, Halo }
 import ./ramp { lane }
 
 const bone_length = 180.0
@@ -26,7 +28,7 @@ pub view LegBones(walker: Walker, leg: Leg) {
   live ankle = hip_to_ankle - tuck(walker, leg)
   live bend = (@ankle / 2.0 / bone_length).acos()
   live knee = Vector.leaning(@bend) * bone_length
-  live share = F64(walker.setup.get(leg.weight())) / hip_to_ankle
+  live weight_at = walker.setup.get(leg.weight())
 
   <g
     class="leg {leg.name}"
@@ -37,20 +39,44 @@ pub view LegBones(walker: Walker, leg: Leg) {
     </g>
     <g transform="rotate({-@bend.to_degrees()})"><LongBone/></g>
     <g class="foot" transform="translate(0 {@ankle + ankle_to_sole})">
-      <Foot radius={F64(walker.setup.foot_curve)}/>
+      <Grip part={:knob(:foot_curve)}>
+        <Halo radius={75.0}/>
+        <Foot radius={F64(walker.setup.foot_curve)}/>
+      </Grip>
+      if play.target_of(:foot_curve) is some(radius) {
+        <circle class="target" cy={-radius} r={radius}/>
+      }
     </g>
     <circle class="peg" cx={@knee.x} cy={@knee.y} r="8"/>
-    <circle class="metal" r="13"/>
-    <g class="weight" transform={along_bones(@knee, @share)}>
-      <rect class="metal" x="-34" y="-22" width="68" height="44" rx="12"/>
-      <path class="shine" d="M-20 -10 V10"/>
-      <circle class="screw" r="6"/>
-    </g>
+    <circle class="peg" r="13"/>
+    <g class="weight" transform={along_bones(@knee, @weight_at)}><Weight leg={leg}/></g>
+    if play.target_of(leg.weight()) is some(target) {
+      <rect
+        class="target"
+        transform={along_bones(@knee, target)}
+        x="-34"
+        y="-22"
+        width="68"
+        height="44"
+        rx="12"
+      />
+    }
   </g>
 }
 
-// Puts something on the bones, at this share of the way from the hip to the ankle.
-fn along_bones(knee: Vector, share: F64) -> Text {
+view Weight(leg: Leg) {
+  <Grip part={:knob(leg.weight())}>
+    <Halo radius={58.0}/>
+    <rect class="metal" x="-34" y="-22" width="68" height="44" rx="12"/>
+    <path class="shine" d="M-20 -10 V10"/>
+    <circle class="screw" r="6"/>
+  </Grip>
+}
+
+// Puts something on the bones, at the place that's this far below the hip when the leg isn't
+// tucked.
+fn along_bones(knee: Vector, below_hip: Int) -> Text {
+  share = F64(below_hip) / hip_to_ankle
   x = knee.x * (1.0 - (2.0 * share - 1.0).abs())
   turn = knee.x.atan2(knee.y).to_degrees() * ((share - 0.5) * 10.0).clamp(-1.0, 1.0)
   "translate({x} {2.0 * knee.y * share}) rotate({turn})"

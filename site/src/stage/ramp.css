@@ -10,3 +10,5 @@
 .lip { fill: var(--clay-light) }
 .hollow { fill: var(--clay-dark) }
 text { fill: #3a220e; font: 600 30px var(--font-heading) }
+.knob { fill: var(--birch); stroke: var(--birch-edge); stroke-width: 5 }
+.arrows { fill: none; stroke: var(--birch-edge); stroke-width: 7; stroke-linecap: round; stroke-linejoin: round }

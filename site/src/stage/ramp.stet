@@ -1,6 +1,7 @@
 // The stretch of ramp that's in view, with its prints. The origin is on the clay, under the hip.
 import ../play
 import ../rules/setup { Leg }
+import ./hand { Grip, Halo }
 
 // A three-toed print that points along x, and is about 100 long.
 pub const print_outline = "M-46 0 Q-46 -16 -24 -21 L32 -42 Q18 -20 0 -11 Q30 -13 56 0"
@@ -33,6 +34,23 @@ pub view Ramp(travel: F64) {
       </g>
     }
   </g>
+  <Handle/>
+}
+
+const handle_place = "translate(-1160 107)"
+
+view Handle() {
+  <g class="handle" transform={handle_place}>
+    <Grip part={:knob(:slope)}>
+      <Halo radius={72.0}/>
+      <circle class="knob" r="46"/>
+      <path class="arrows" d="M-15 -9 L0 -25 L15 -9 M-15 9 L0 25 L15 9"/>
+    </Grip>
+  </g>
+  if play.target_of(:slope) is some(slope) {
+    turn = F64(slope - play.current.walk.setup().slope) / 10.0
+    <circle class="target" transform="rotate({turn}) {handle_place}" r="46"/>
+  }
 }
 
 // A trestle stands upright, however the ramp is tilted.

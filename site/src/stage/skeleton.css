@@ -10,3 +10,14 @@
 .glint { fill: #fffaf0; stroke: none }
 .dazed { stroke: #2a1a0e; stroke-width: 9 }
 .shadow { fill: var(--clay-dark); opacity: 0.16 }
+.reach { fill: none; stroke: transparent; stroke-width: 130 }
+
+@media (prefers-reduced-motion: no-preference) {
+  .quivering { animation: quiver 0.45s ease-out }
+}
+
+@keyframes quiver {
+  15% { transform: skewY(7deg) }
+  40% { transform: skewY(-4deg) }
+  70% { transform: skewY(2deg) }
+}

@@ -1,6 +1,8 @@
 // The dinosaur, facing right. Each part is drawn with the hip as its origin.
 import math { pi }
+import ../play
 import ../rules/walker { Walker }
+import ./hand { Grip, Halo }
 import ./legs { LegBones }
 
 const tail_length = 620.0
@@ -27,17 +29,32 @@ pub view Skeleton(walker: Walker, has_fallen: Bool) {
 // The height of the tail's middle, this far behind the hip.
 fn tail_y(behind: F64) -> F64 {
   share = behind / tail_length
-  -40.0 * (1.0 - share) + 34.0 * (pi * share * share).sin()
+  at_rest = -40.0 * (1.0 - share) + 34.0 * (pi * share * share).sin()
+  at_rest + hand.tail_pull * hand.longest_pull * share * share
 }
+
+fn on_tail(behind: Int) -> Text { "translate({-behind} {tail_y(F64(behind))})" }
 
 view Tail(weight_at: Int) {
   live bones = List.filled_by(14, i => 90.0 + 40.0 * F64(i))
+  live spine = "M0 -40 L{@bones.map(x => "{-x} {tail_y(x)}").join(" ")}"
 
-  <Dowel path="M0 -40 L{@bones.map(x => "{-x} {tail_y(x)}").join(" ")}"/>
-  for i, behind in @bones key i {
-    <Vertebra x={-behind} y={tail_y(behind)} height={1.25 - behind / 620.0}/>
-  }
-  <circle class="bead" cx={-weight_at} cy={tail_y(F64(weight_at))} r="21"/>
+  <g class.quivering={play.quiver.running}>
+    <Grip part={:tail}>
+      <path class="reach" d={@spine}/>
+      <g class="tail-tip" transform={on_tail(560)}><Halo radius={90.0}/></g>
+      <Dowel path={@spine}/>
+      for i, behind in @bones key i {
+        <Vertebra x={-behind} y={tail_y(behind)} height={1.25 - behind / tail_length}/>
+      }
+    </Grip>
+    <g class="bead" transform={on_tail(weight_at)}>
+      <Grip part={:knob(:tail_weight)}><Halo radius={56.0}/><circle r="23"/></Grip>
+    </g>
+    if play.target_of(:tail_weight) is some(target) {
+      <circle class="target" transform={on_tail(target)} r="26"/>
+    }
+  </g>
 }
 
 view Vertebra(x: F64, y: F64, height: F64, turn: F64 = 0.0) {

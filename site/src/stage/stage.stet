@@ -1,6 +1,8 @@
 // The side view, which follows the dinosaur down its ramp. A unit of the drawing is a millimeter.
 import ../play
 import ./backdrop { Backdrop }
+import ./hand
+import ./hints { Hints }
 import ./ramp { Ramp }
 import ./skeleton { Skeleton }
 import ./verdict { Verdict }
@@ -23,6 +25,9 @@ pub view Stage() {
       preserveAspectRatio="xMaxYMid slice"
       role="img"
       aria-label="A wooden dinosaur skeleton on a ramp of clay"
+      on.pointermove={hand.drag(event, height / event.height)}
+      on.pointerup={hand.let_go(event)}
+      on.pointercancel={hand.cancel()}
     >
       <Backdrop travel={@travel}/>
       <g
@@ -31,6 +36,7 @@ pub view Stage() {
       >
         <Ramp travel={@travel}/>
         <Skeleton walker={@walker} has_fallen={play.current.walk.fall is not none}/>
+        if not play.current.has_started { <Hints/> }
       </g>
     </svg>
   </div>

@@ -1,0 +1,83 @@
+import test_tabs { BrowserTab, becomes_true, css, wait }
+import ../helpers { open_toy, verdict }
+
+with test_tabs
+
+// Presses the middle of a part, and moves by this many of the stage's millimeters.
+fn pull(tab: BrowserTab, selector: Str, x: F64, y: F64) {
+  stage = tab.bounding_box(css(".stage svg"))
+  part = tab.bounding_box(css(selector))
+  scale = 960.0 / stage.height
+  from_x = (part.x + part.width / 2.0 - stage.x) * scale
+  from_y = (part.y + part.height / 2.0 - stage.y) * scale
+  tab.point_at(css(".stage svg"), from_x, from_y)
+  tab.pointer_down()
+  tab.point_at(css(".stage svg"), from_x + x, from_y + y)
+}
+
+fn is_near(tab: BrowserTab, slider: Str, expected: Int) -> Bool {
+  ((tab.value(slider).to_int() else panic("a slider has no number")) - expected).abs() <= 3
+}
+
+test "each part follows the pointer until it's let go" {
+  tab = open_toy()
+  for (selector, x, y) in [
+    (".left .weight", 0.0, -50.0),
+    (".right .weight", 0.0, 60.0),
+    (".left .foot", 40.0, 0.0),
+    (".bead", -300.0, 0.0),
+    (".handle", 0.0, 40.0),
+  ] {
+    pull(tab, selector, x, y)
+    tab.pointer_up()
+    tab.point_at(css(".stage svg"), 50.0, 50.0)
+  }
+
+  expect is_near(tab, "Left leg's weight", 120) and is_near(tab, "Right leg's weight", 230)
+  expect is_near(tab, "Curve of the feet", 140) and is_near(tab, "Tilt", 24)
+  expect tab.value("Tail's bead") == "360" and verdict(tab) == "Give it a nudge"
+}
+
+test "a tap on the tail sets it off, and a hard pull in mid-stride knocks it over" {
+  tab = open_toy()
+  pull(tab, ".tail-tip", 0.0, 0.0)
+  tab.pointer_up()
+  wait(800ms)
+  tab.click("Pause")
+  pull(tab, ".tail-tip", 0.0, 200.0)
+  tab.pointer_up()
+  expect becomes_true(4s, () => verdict(tab) == "Nosedive!")
+}
+
+test "Escape lets the tail go without a flick" {
+  tab = open_toy()
+  pull(tab, ".tail-tip", 0.0, 100.0)
+  tab.press("escape")
+  tab.pointer_up()
+  expect verdict(tab) == "Give it a nudge"
+}
+
+test "a second finger neither moves nor lets go of what the first is holding" {
+  tab = open_toy()
+  stage = css(".stage svg")
+  tab.finger_down(stage, 135.0, 783.0)
+  tab.finger_down(stage, 770.0, 365.0, finger: 2)
+  tab.finger_move(stage, 770.0, 100.0, finger: 2)
+  tab.finger_up(finger: 2)
+  expect tab.value("Tilt") == "44" and verdict(tab) == "Give it a nudge"
+  tab.finger_move(stage, 135.0, 723.0)
+  tab.finger_up()
+  expect is_near(tab, "Tilt", 74)
+}
+
+test "an outline marks where a part is heading, until it gets there" {
+  tab = open_toy()
+  tab.click("Nudge")
+  tab.type("Left leg's weight", "200")
+  tab.type("Curve of the feet", "110")
+  tab.type("Tail's bead", "260")
+  tab.type("Tilt", "40")
+  expect tab.count(css(".stage .target")) == 5
+  wait(1s)
+  expect tab.count(css(".stage .target")) == 0
+}
