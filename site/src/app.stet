@@ -1,3 +1,4 @@
+import ./energy { EnergyPanel }
 import ./knobs { RampPanel, SkeletonPanel }
 import ./play
 import ./stage/hand
@@ -19,6 +20,7 @@ view Page() {
     <div class="bench">
       <SkeletonPanel/>
       <RampPanel/>
+      <EnergyPanel/>
     </div>
   </main>
 }

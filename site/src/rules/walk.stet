@@ -45,6 +45,9 @@ pub fn Walk.tick(edit self) {
   @toy.coast(@toy.walker.next())
   if @toy.walker.stance != stood_on { @trackway.stamp(@toy.walker.stance, @toy.walker.foot) }
   @fall = @toy.walker.fall()
+
+  // The clay soaks up whatever speed the toy falls with.
+  if @fall is not none { @toy.coast(@toy.walker.slowed(0.0)) }
 }
 
 pub fn Walk.flick(edit self, impulse: F64) {

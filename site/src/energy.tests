@@ -1,0 +1,44 @@
+import test_tabs { BrowserTab, css, wait }
+import ./helpers { attribute, numbers_in, open_toy }
+
+with test_tabs
+
+data Joules { hand: F64, slope: F64, held: F64, lost: F64 }
+
+fn joules(tab: BrowserTab) -> Joules {
+  all = tab.texts(css(".energy dd")).flat_map(text => numbers_in(text))
+  Joules { hand: all[0], slope: all[1], held: all[2], lost: all[3] }
+}
+
+test "the slope gives the toy's weight times its drop, and the two sides agree" {
+  tab = open_toy()
+  tab.click("Nudge")
+  at_first = joules(tab)
+  wait(6s)
+  now = joules(tab)
+
+  // The toy weighs 1.24 kg, and its hip starts 0.165 m above the line.
+  meters = 0.165 - numbers_in(attribute(tab, "#ground", "transform"))[0] / 1000.0
+  expect now.slope.is_near(1.24 * 9.81 * meters * 4.4.to_radians().sin(), 0.1)
+  expect now.hand == at_first.hand == at_first.held and now.lost > 3.0
+  expect now.held.is_near(at_first.held, 0.4)
+  expect (now.hand + now.slope).is_near(now.held + now.lost, 0.11)
+
+  width = numbers_in(attribute(tab, ".share-slope", "style").replace("%", " ").replace(":", " "))[0]
+  expect width.is_near(100.0 * now.slope / (now.slope + now.hand), 1.0)
+}
+
+test "on a level ramp it only runs down, until a hand lifts its weights" {
+  tab = open_toy()
+  tab.type("Tilt", "0")
+  tab.click("Nudge")
+  at_first = joules(tab)
+  wait(5s)
+  expect joules(tab).slope == 0.0 and joules(tab).held <= at_first.held
+  tab.type("Left leg's weight", "100")
+  tab.type("Right leg's weight", "100")
+  wait(2s)
+
+  // Two weights of 0.3 kg have each risen by 0.07 m.
+  expect (joules(tab).hand - at_first.hand).is_near(0.41, 0.1)
+}
