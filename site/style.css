@@ -44,7 +44,7 @@ h1, h2, h3 { font-family: var(--font-heading) }
 [data-gait] { --gait: var(--gait-deep); --gait-deep: #8b7d6b; --gait-bright: #e6d7ba }
 [data-gait=shuffle] { --gait-deep: #3f72b5; --gait-bright: #9cc4f7 }
 [data-gait=waddle] { --gait-deep: #3c7d3a; --gait-bright: #a9de8c }
-[data-gait=limp] { --gait-deep: #b96a00; --gait-bright: #ffc266 }
+[data-gait=limp] { --gait-deep: #a85f00; --gait-bright: #ffc266 }
 [data-gait=jig] { --gait-deep: #8a45b8; --gait-bright: #dcaefc }
 [data-gait=scramble] { --gait-deep: #c72f3c; --gait-bright: #ff9494 }
 

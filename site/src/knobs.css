@@ -12,6 +12,7 @@ input {
   min-height: 0;
   margin: 0;
   padding: 0;
+  border-radius: 4px;
   appearance: none;
   background: linear-gradient(#e5c895, #a97b45) center / 100% 6px no-repeat;
   cursor: grab;

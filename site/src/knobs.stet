@@ -1,6 +1,7 @@
 // The sliders for the ramp and the skeleton.
 import ./play
 import ./rules/setup { Knob, Setup }
+import ./tilt_map { TiltMap }
 import ./words
 
 table label_of(knob: Knob) -> Str {
@@ -24,6 +25,7 @@ pub view RampPanel() {
   <section class="panel">
     <h2>"The ramp"</h2>
     <Slider knob={:slope}/>
+    <TiltMap/>
   </section>
 }
 

@@ -1,0 +1,38 @@
+import test_tabs { becomes_true, css, wait }
+import ./helpers { attribute, numbers_in, open_toy, verdict, verdict_detail }
+
+with test_tabs
+
+test "the map shows the stride that the toy takes, under the marker for its tilt" {
+  tab = open_toy()
+  wait(1s)
+  top = numbers_in(tab.texts(css(".tilt-map text"))[0])[0]
+  y = numbers_in(attribute(tab, "#tilt-44 circle", "cy"))[0]
+  expect (top * (132.0 - y) / 116.0).is_near(323.0, 0.01)
+  expect numbers_in(attribute(tab, ".marker", "d"))[0]
+    == numbers_in(attribute(tab, "#tilt-44", "transform"))[0]
+  expect tab.count(css("#tilt-71")) == 1 and tab.count(css("#tilt-80")) == 0
+}
+
+test "the map is redrawn for new legs, and offers no stale tilt meanwhile" {
+  tab = open_toy()
+  wait(1s)
+  expect attribute(tab, "#tilt-44", "data-gait") == "waddle"
+    and not tab.is_disabled("Tilt for a jig")
+  tab.type("Left leg's weight", "260")
+  expect tab.is_disabled("Tilt for a jig")
+  wait(1s)
+  expect attribute(tab, "#tilt-44", "data-gait") == "limp"
+}
+
+test "the tilt that's offered for a jig gives one" {
+  tab = open_toy()
+  wait(1s)
+  tab.click("Fast")
+  tab.click("Nudge")
+  wait(2s)
+  tab.click("Tilt for a jig")
+  expect tab.value("Tilt") == "68"
+  expect becomes_true(15s, () => verdict(tab) == "Jig")
+  expect verdict_detail(tab) == "A dance that repeats every 4 steps."
+}
