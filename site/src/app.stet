@@ -1,3 +1,5 @@
+import widgets/toasts
+import ./cabinet { Cabinet }
 import ./energy { EnergyPanel }
 import ./knobs { RampPanel, SkeletonPanel }
 import ./play
@@ -22,5 +24,7 @@ view Page() {
       <RampPanel/>
       <EnergyPanel/>
     </div>
+    <Cabinet/>
+    <toasts.ToastList/>
   </main>
 }

@@ -18,7 +18,7 @@ pub view Stage() {
   live walker = play.current.walk.toy.walker
   live travel = @walker.hip().x * 1000.0
 
-  <div class="stage">
+  <div class="stage" id="stage">
     <Verdict/>
     <svg
       viewBox="0 0 {width} {height}"

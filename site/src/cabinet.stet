@@ -1,0 +1,90 @@
+// The collection of casts, one for each gait, which the browser keeps between visits.
+import storage
+import widgets/toasts
+import ./play
+import ./rules/cast { Cast, take_cast }
+import ./rules/gait { Gait }
+import ./stage/ramp { print_outline }
+import ./words
+
+const shelves: List<(Gait, Text)> = [
+  (:waddle, "Nudge it, and keep your hands off."),
+  (:limp, "Slide one leg's weight well below the other's."),
+  (:jig, "Take a limp, and steepen the ramp with care."),
+  (:scramble, "Look just past a jig, and just short of a fall."),
+  (:shuffle, "How little slope can it live on?"),
+]
+
+live casts = storage.slot("casts", List<Cast>())
+
+fn cast_of(gait: Gait) -> Cast? { @casts.value.first_where(cast => cast.gait == gait) }
+
+task collect {
+  restart on play.print_count
+
+  walk = play.current.walk
+  found = take_cast(walk.trackway.prints, walk.touched_at, walk.setup()) else return
+  if cast_of(found.gait) is not none { return }
+  @casts.change(it => it.push(found))
+  toasts.show("A cast of this {found.gait.name} is in your cabinet.", kind: :success)
+}
+
+fn try_again(cast: Cast) {
+  play.set_off(cast.setup)
+  Window.scroll_into_view("stage")
+}
+
+pub view Cabinet() {
+  live found = shelves.count(((gait, _)) => cast_of(gait) is not none)
+
+  <section class="panel cabinet">
+    <header>
+      <h2>"Your cabinet of casts"</h2>
+      <p class="note">
+        "{@found} of {shelves.size} found. Keep a gait going, hands off, to cast it."
+      </p>
+    </header>
+    <ul>
+      for (gait, hint) in shelves key gait { <Shelf gait={gait} hint={hint}/> }
+    </ul>
+  </section>
+}
+
+view Shelf(gait: Gait, hint: Str) {
+  <li id="shelf-{gait.name}" data-gait={gait.name}>
+    if cast_of(gait) is some(cast) {
+      <Plaster cast={cast}/>
+      <h3>{words.gait_name(gait)}</h3>
+      <p class="note">"{stride_range(cast)} at {words.degrees(cast.setup.slope)}."</p>
+      <button class="link" aria-label="Set up the {gait.name} again" on.click={try_again(cast)}>
+        "Set up again"
+      </button>
+    } else {
+      <div class="gap" role="img" aria-label="Not found yet">"?"</div>
+      <h3>{words.gait_name(gait)}</h3>
+      <p class="note">{hint}</p>
+    }
+  </li>
+}
+
+fn stride_range(cast: Cast) -> Text {
+  (shortest, longest) = (cast.strides.min() else 0, cast.strides.max() else 0)
+  if shortest == longest {
+    "Strides of {longest} mm"
+  } else {
+    "Strides of {shortest} to {longest} mm"
+  }
+}
+
+view Plaster(cast: Cast) {
+  // The prints are spaced in proportion, and fill the cast however long the strides were.
+  live scale = 900.0 / F64(max(cast.strides.sum(), 1))
+
+  <svg viewBox="0 0 1000 280" role="img" aria-label="A plaster cast of the prints">
+    for i in 0..cast.strides.size {
+      x = F64(cast.strides[..i + 1].sum()) * @scale
+      side = if i % 2 == 0 { -1 } else { 1 }
+      <path transform="translate({x} {140 + 50 * side}) rotate({8 * side})" d={print_outline}/>
+    }
+  </svg>
+}

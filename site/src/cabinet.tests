@@ -1,0 +1,43 @@
+import test_tabs { BrowserTab, becomes_true, css, wait }
+import ./helpers { open_toy, verdict }
+
+with test_tabs
+
+fn tally(tab: BrowserTab) -> Text { tab.texts(css(".cabinet header p"))[0].cut('.').0 }
+
+test "a lasting limp is cast once, outlives a reload, and can be set up again" {
+  tab = open_toy()
+  expect tally(tab) == "0 of 5 found"
+  tab.type("Left leg's weight", "260")
+  tab.click("Fast")
+  tab.click("Nudge")
+  expect becomes_true(10s, () => tally(tab) == "1 of 5 found")
+  wait(1s)
+  expect tab.count(css(".toast")) == 1
+
+  tab.reload()
+  expect tally(tab) == "1 of 5 found" and tab.value("Left leg's weight") == "170"
+  expect tab.texts(css("#shelf-limp p")) == ["Strides of 313 to 332 mm at 4.4°."]
+  expect tab.count(css("#shelf-limp path")) == 8
+  tab.click("Set up the limp again")
+  expect tab.value("Left leg's weight") == "260"
+  expect becomes_true(15s, () => verdict(tab) == "Limp")
+}
+
+test "a saved cast with an impossible setup is left out" {
+  tab = open_toy()
+  tab.store(:local, "casts", `[{"gait":"jig","setup":{"slope":68},"strides":[300]}]`)
+  expect tally(tab) == "1 of 5 found"
+  tab.store(:local, "casts", `[{"gait":"jig","setup":{"slope":900},"strides":[300]}]`)
+  tab.reload()
+  expect tally(tab) == "0 of 5 found"
+}
+
+test "with no room to save, it walks on and doesn't announce a cast at every step" {
+  tab = open_toy()
+  tab.set_storage_full(true)
+  tab.click("Fast")
+  tab.click("Nudge")
+  wait(6s)
+  expect verdict(tab) == "Waddle" and tab.count(css(".toast")) == 1
+}
