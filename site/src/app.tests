@@ -92,3 +92,13 @@ test "each slider moves its own part, and Reset all puts them back" {
   expect tab.texts(css(".slider .number"))
     == ["170 mm down", "170 mm down", "100 mm radius", "240 mm back", "4.4°"]
 }
+
+test "it walks and tumbles with the sound on" {
+  tab = open_toy()
+  expect tab.attribute("Sound", "aria-pressed") == "false"
+  tab.click("Sound")
+  expect tab.attribute("Sound", "aria-pressed") == "true"
+  tab.type("Tilt", "80")
+  tab.click("Nudge")
+  expect becomes_true(20s, () => verdict(tab) == "Nosedive!")
+}

@@ -5,5 +5,5 @@ kbd { padding: 0 0.3em; border: 1px solid; background: none; color: inherit; fon
 
 @media (width < 40rem) {
   kbd { display: none }
-  .toolbar > button { flex: auto }
+  .toolbar > button:not(.icon) { flex: auto }
 }

@@ -1,6 +1,7 @@
 // The buttons under the stage, and the keys that do the same.
 import icons { Icon }
 import widgets/shortcuts { Command }
+import ./clatter
 import ./play { Pace }
 
 type Button = nudge | flick | pause
@@ -46,7 +47,15 @@ pub view Toolbar() {
       if play.is_paused { "Resume" } else { "Pause" }
       <kbd aria-hidden="true">"P"</kbd>
     </button>
-    <div class="segmented end" role="group" aria-label="Speed">
+    <button
+      class="icon end"
+      aria-label="Sound"
+      aria-pressed={clatter.is_on}
+      on.click={clatter.toggle()}
+    >
+      <Icon name={if clatter.is_on { icons.volume_2 } else { icons.volume_x }}/>
+    </button>
+    <div class="segmented" role="group" aria-label="Speed">
       for pace in Pace.all {
         <button aria-pressed={play.pace == pace} on.click={play.set_pace(pace)}>
           {pace.label}
