@@ -18,3 +18,15 @@ main > header {
 h1 { font-size: 1.9rem }
 header p { color: var(--muted-foreground) }
 .theater, .bench { display: grid; gap: 0.75rem; align-content: start; min-width: 0 }
+
+/* In one column, the sliders come straight after the stage. */
+@media (width < 62rem) {
+  main { grid-template-columns: repeat(auto-fit, minmax(min(20rem, 100%), 1fr)); padding-inline: 0.75rem }
+  .theater, .bench { display: contents }
+  .theater > :global(*), main :global(.energy) { grid-column: 1 / -1 }
+  main :global(:is(.tracks, .energy, .cabinet)) { order: 1 }
+}
+
+@media (width < 40rem) {
+  main { display: flex; flex-direction: column }
+}

@@ -102,3 +102,16 @@ test "it walks and tumbles with the sound on" {
   tab.click("Nudge")
   expect becomes_true(20s, () => verdict(tab) == "Nosedive!")
 }
+
+test "it fits a phone" {
+  tab = open_toy()
+  tab.resize(360, 740)
+  tab.click("Nudge")
+  wait(2s)
+  expect not tab.overflows_horizontally(css("html"))
+}
+
+test "nothing that's pressed at random breaks it" {
+  set_time_limit(120s)
+  open_toy().run_random_steps(40)
+}

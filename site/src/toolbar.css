@@ -6,4 +6,5 @@ kbd { padding: 0 0.3em; border: 1px solid; background: none; color: inherit; fon
 @media (width < 40rem) {
   kbd { display: none }
   .toolbar > button:not(.icon) { flex: auto }
+  .toolbar > button:nth-child(-n + 2) { flex: 1 0 45% }
 }

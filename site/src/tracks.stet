@@ -18,7 +18,7 @@ pub view TracksPanel() {
     F64(play.current.walk.trackway.prints[..@last_shown].last()?.at else 0)
   }
 
-  <section class="panel">
+  <section class="panel tracks">
     <header>
       <h2>"The trackway"</h2>
       <p class="note tally">

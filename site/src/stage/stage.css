@@ -8,3 +8,8 @@ svg :global(.target) { fill: none; stroke: white; stroke-width: 4; stroke-dashar
 @media (width < 40rem) {
   svg { aspect-ratio: 3 / 2 }
 }
+
+/* The dinosaur stays in sight while the sliders scroll by under it. */
+@media (width < 40rem) and (height > 40rem) {
+  .stage { position: sticky; top: 0; z-index: 1 }
+}
