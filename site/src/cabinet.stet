@@ -76,15 +76,28 @@ fn stride_range(cast: Cast) -> Text {
   }
 }
 
-view Plaster(cast: Cast) {
-  // The prints are spaced in proportion, and fill the cast however long the strides were.
-  live scale = 900.0 / F64(max(cast.strides.sum(), 1))
+// The prints are spaced in proportion, and fill the cast however long the strides were.
+fn print_x(cast: Cast, index: Size) -> F64 {
+  900.0 * F64(cast.strides[..index + 1].sum()) / F64(cast.strides.sum())
+}
 
-  <svg viewBox="0 0 1000 280" role="img" aria-label="A plaster cast of the prints">
+// A line that's scored under the prints rises for a long stride, and dips for a short one.
+fn score_y(cast: Cast, index: Size) -> F64 {
+  mean = F64(cast.strides.sum()) / F64(cast.strides.size)
+  300.0 - (1.7 * (F64(cast.strides[index]) - mean)).clamp(-70.0, 70.0)
+}
+
+view Plaster(cast: Cast) {
+  live score = List.filled_by(cast.strides.size, i => "{print_x(cast, i)},{score_y(cast, i)}")
+
+  <svg viewBox="0 0 1000 400" role="img" aria-label="A plaster cast of the prints">
     for i in 0..cast.strides.size {
-      x = F64(cast.strides[..i + 1].sum()) * @scale
       side = if i % 2 == 0 { -1 } else { 1 }
-      <path transform="translate({x} {140 + 50 * side}) rotate({8 * side})" d={print_outline}/>
+      <path
+        transform="translate({print_x(cast, i)} {120 + 45 * side}) rotate({8 * side})"
+        d={print_outline}
+      />
     }
+    <polyline points={@score.join(" ")}/>
   </svg>
 }

@@ -1,5 +1,5 @@
 import test_tabs { BrowserTab, becomes_true, css, wait }
-import ./helpers { open_toy, verdict }
+import ./helpers { attribute, numbers_in, open_toy, verdict }
 
 with test_tabs
 
@@ -19,6 +19,8 @@ test "a lasting limp is cast once, outlives a reload, and can be set up again" {
   expect tally(tab) == "1 of 5 found" and tab.value("Left leg's weight") == "170"
   expect tab.texts(css("#shelf-limp p")) == ["Strides of 313 to 332 mm at 4.4°."]
   expect tab.count(css("#shelf-limp path")) == 8
+  score = numbers_in(attribute(tab, "#shelf-limp polyline", "points"))
+  expect (score[15] - score[13]).abs().is_near(1.7 * 18.0, 2.0)
   tab.click("Set up the limp again")
   expect tab.value("Left leg's weight") == "260"
   expect becomes_true(15s, () => verdict(tab) == "Limp")

@@ -64,8 +64,12 @@ pub view TiltMap() {
     for gait in [Gait.waddle, Gait.limp, Gait.jig, Gait.scramble] { <Shortcut gait={gait}/> }
   </div>
   <p class="note">
-    "This skeleton's strides at each tilt, {forecast.trial_steps} steps after a nudge. "
-    "Where there are none, it falls."
+    if @is_complete and @longest_stride == 0 {
+      "This skeleton falls at every tilt. Try higher weights, or rounder feet."
+    } else {
+      "This skeleton's strides at each tilt, {forecast.trial_steps} steps after a nudge. "
+      "Where there are none, it falls."
+    }
   </p>
 }
 

@@ -36,3 +36,14 @@ test "the tilt that's offered for a jig gives one" {
   expect becomes_true(15s, () => verdict(tab) == "Jig")
   expect verdict_detail(tab) == "A dance that repeats every 4 steps."
 }
+
+test "a skeleton that can't walk at all gets advice in place of a map" {
+  tab = open_toy()
+  tab.type("Left leg's weight", "320")
+  tab.type("Right leg's weight", "320")
+  tab.type("Curve of the feet", "20")
+  tab.type("Tail's bead", "360")
+  wait(1s)
+  expect tab.has_text(css("main"), "This skeleton falls at every tilt.")
+  expect tab.is_disabled("Tilt for a waddle")
+}

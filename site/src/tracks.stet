@@ -7,6 +7,9 @@ import ./stage/ramp { lane, print_outline }
 const behind = 4300
 const ahead = 700
 
+// A shorter stride than this has no room for its number.
+const label_width = 130
+
 pub view TracksPanel() {
   // This is none while the view follows the dinosaur.
   var wound_back_to: Int? = none
@@ -65,8 +68,10 @@ view Slab(place: F64) {
               <path class="lip" transform="translate(2 4)" d={print_outline}/>
               <path class="hollow" d={print_outline}/>
             </g>
-            <path class="measure" d="M{12 - print.stride} 226 H-12"/>
-            <text x={-print.stride / 2} y="200">"{print.stride}"</text>
+            if print.stride >= label_width {
+              <path class="measure" d="M{12 - print.stride} 226 H-12"/>
+              <text x={-print.stride / 2} y="200">"{print.stride}"</text>
+            }
           </g>
         }
         if play.current.walk.crash_site() is some(site) { <Dent at={site * 1000.0}/> }

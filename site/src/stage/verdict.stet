@@ -1,5 +1,6 @@
 // The caption in the stage's corner, which says what the dinosaur is doing.
 import ../play
+import ../rules/gait { shortest_full_stride }
 import ../rules/trackway { latest }
 import ../words
 
@@ -27,18 +28,18 @@ fn gait_detail() -> Text {
   strides = latest(prints, play.reading.period else 0).map(print => print.stride).sorted()
   match play.reading.gait {
     :settling => "Its strides aren't repeating yet."
-    :shuffle => "The slope gives it too little for a proper stride."
+    :shuffle => "Tiny steps, of less than {shortest_full_stride} mm."
     :waddle => "Steady steps of {strides[0]} mm."
     :limp => "A long step of {strides[1]} mm, then a short one of {strides[0]} mm."
     :jig => "A dance that repeats every {strides.size} steps."
-    :scramble => "Uneven steps, with no pattern to them."
+    :scramble => "Uneven steps, which don't repeat."
   }
 }
 
 pub view Verdict() {
-  live gait = if play.current.is_walking() { play.reading.gait.name } else { "none" }
+  live tone = if play.current.is_walking() { play.reading.gait.name } else { "none" }
 
-  <div class="verdict" data-gait={@gait}>
+  <div class="verdict" data-gait={@tone}>
     <h2 aria-live="polite">{title()}</h2>
     <p>{detail()}</p>
   </div>
