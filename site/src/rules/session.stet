@@ -37,7 +37,8 @@ pub fn Session.turn(edit self, knob: Knob, value: Int) {
   if not @has_started {
     @walk = nudge.standing(@wanted)
   } else if not @is_walking() {
-    @walk.adjust(@wanted)
+    // New soles would shift a fallen toy out of its dent, so they wait for the next nudge.
+    @walk.adjust(Setup { ..@wanted, foot_curve: @walk.setup().foot_curve })
   }
 }
 
@@ -47,6 +48,9 @@ pub fn Session.flick(edit self, impulse: F64) {
 
 // Time passes in whole ticks, so a walk comes out the same at any frame rate.
 pub fn Session.pass(edit self, seconds: F64) {
+  // The hand does nothing unless it has been asked to move a knob.
+  claim if old @walk.setup() == old @wanted { @walk.toy.from_hand == old @walk.toy.from_hand }
+
   @seconds_owed += seconds
   while @seconds_owed >= tick_seconds and @is_walking() {
     @seconds_owed -= tick_seconds
@@ -55,7 +59,6 @@ pub fn Session.pass(edit self, seconds: F64) {
 }
 
 fn Session.tick(edit self) {
-  // The hand does nothing unless it has been asked to move a knob.
   claim if old @walk.setup() == old @wanted {
     @walk.toy.from_hand == old @walk.toy.from_hand and @walk.setup() == @wanted
   }

@@ -16,11 +16,14 @@ test "a walking toy is eased to a new setting, and stays on its feet" {
   expect session.walk.setup() == session.wanted and session.is_walking()
 }
 
-test "a fallen toy takes a change at once, and keeps its trackway" {
+test "a fallen toy can be tilted, and keeps its trackway and its dent" {
   var session = Session.nudged(Setup { slope: 80 })
   session.pass(60.0)
   prints = copy session.walk.trackway.prints
+  dent = session.walk.crash_site()
+  session.turn(:foot_curve, 180)
   session.turn(:slope, 10)
+  expect session.walk.crash_site() == dent
   expect not session.is_walking() and session.walk.setup().slope == 10
   expect prints.size > 0 and session.walk.trackway.prints == prints
 }
