@@ -18,6 +18,8 @@ main > header {
 h1 { font-size: 1.9rem }
 header p { color: var(--muted-foreground) }
 .theater, .bench { display: grid; gap: 0.75rem; align-content: start; min-width: 0 }
+.theater { grid-template-rows: auto auto 1fr }
+.theater > :global(.tracks) { align-content: space-between }
 
 /* In one column, the sliders come straight after the stage. */
 @media (width < 62rem) {

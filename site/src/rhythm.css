@@ -1,4 +1,4 @@
-svg { display: block; width: 100%; min-height: 5.6rem }
+svg { display: block; width: 100%; min-height: 6.6rem }
 .grid { stroke: var(--border) }
 .evidence { fill: var(--gait); opacity: 0.16 }
 polyline { fill: none; stroke: var(--muted-foreground); stroke-width: 1.5 }

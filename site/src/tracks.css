@@ -10,7 +10,7 @@ input { width: 11rem; min-height: 0 }
   box-shadow: inset 0 2px 6px #4d221266;
 }
 
-svg { display: block; width: 100%; min-height: 4.2rem }
+svg { display: block; width: 100%; min-height: 4.6rem }
 .slab p { position: absolute; inset: 0 22%; align-content: center; color: #33150a; text-align: center }
 .lip { fill: var(--clay-light) }
 .hollow { fill: var(--clay-dark) }
