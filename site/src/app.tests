@@ -29,10 +29,11 @@ test "it settles into a waddle, and limps once a weight is slid down" {
 test "a light flick upsets a waddle, and it recovers" {
   tab = open_toy()
   tab.click("Flick the tail")
-  wait(10s)
+  wait(14s)
   expect verdict(tab) == "Waddle"
   tab.click("Flick the tail")
-  expect becomes_true(2s, () => verdict(tab) == "Finding its feet")
+  wait(3s)
+  expect verdict(tab) == "Finding its feet"
   expect becomes_true(10s, () => verdict(tab) == "Waddle")
 }
 

@@ -71,6 +71,7 @@ test "looking back stays put while it walks on, and a new walk follows the dinos
   tab.type("Look back", "3")
   wait(3s)
   expect tab.count(css("#print-1")) == 1 and tab.count(css(".rhythm circle")) == 3
+  expect numbers_in(attribute(tab, ".slab svg > g", "transform")) == [-print_position(tab, 3)]
   tab.click("Nudge from the top")
   wait(5s)
   expect tab.count(css(".rhythm circle")) > 8

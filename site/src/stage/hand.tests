@@ -1,5 +1,5 @@
 import test_tabs { BrowserTab, becomes_true, css, wait }
-import ../helpers { open_toy, verdict }
+import ../helpers { attribute, numbers_in, open_toy, verdict }
 
 with test_tabs
 
@@ -47,6 +47,24 @@ test "a tap on the tail sets it off, and a hard pull in mid-stride knocks it ove
   pull(tab, ".tail-tip", 0.0, 200.0)
   tab.pointer_up()
   expect becomes_true(4s, () => verdict(tab) == "Nosedive!")
+}
+
+test "the tail springs back against the way that it was pulled" {
+  tab = open_toy()
+  tab.click("Slow")
+  var pitches = List<F64>()
+  for down in [-200.0, 0.0, 200.0] {
+    tab.press("n")
+    tab.press("p")
+    wait(500ms)
+    pull(tab, ".tail-tip", 0.0, down)
+    tab.pointer_up()
+    wait(500ms)
+    pitches.push(numbers_in(attribute(tab, "#body", "transform"))[0])
+  }
+
+  // A greater pitch is a higher tail.
+  expect pitches[0] + 0.5 < pitches[1] < pitches[2] - 0.5
 }
 
 test "Escape lets the tail go without a flick" {

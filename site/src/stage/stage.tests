@@ -15,6 +15,7 @@ test "the standing foot is drawn on the clay, rolling in the newest print" {
     hip_height = -numbers_in(attribute(tab, "#hip", "transform"))[1]
 
     // The sole's radius is 100 mm, and its center is 300 mm down the leg.
+    expect numbers_in(attribute(tab, "{leg} .foot", "transform")) == [0.0, 400.0]
     expect hip_height.is_near(100.0 + 300.0 * lean.cos(), 0.01)
     expect hip_x.is_near(print[0] + 100.0 * lean + 300.0 * lean.sin(), 0.01)
   }
