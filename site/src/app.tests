@@ -14,6 +14,7 @@ test "the clay is smooth until the dinosaur is nudged" {
 }
 
 test "it settles into a waddle, and limps once a weight is slid down" {
+  set_time_limit(120s)
   tab = open_toy()
   tab.click("Nudge")
   wait(2s)

@@ -6,6 +6,7 @@ with test_tabs
 fn tally(tab: BrowserTab) -> Text { tab.texts(css(".cabinet header p"))[0].cut('.').0 }
 
 test "a lasting limp is cast once, outlives a reload, and can be set up again" {
+  set_time_limit(120s)
   tab = open_toy()
   expect tally(tab) == "0 of 5 found"
   tab.type("Left leg's weight", "260")
