@@ -21,3 +21,8 @@ test "a stretch of the ramp has the prints at both of its ends" {
   expect latest(trackway.prints, 2).map(print => print.number) == [4, 5]
   expect latest(trackway.prints, 9).size == 5
 }
+
+test "smooth clay has no prints, and nor has a stretch that ends before it begins" {
+  expect trackway_of([]).between(-100, 100).is_empty()
+  expect trackway_of([100, 100, 100]).between(300, 100).is_empty()
+}
