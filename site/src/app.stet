@@ -3,10 +3,14 @@ import ./cabinet { Cabinet }
 import ./energy { EnergyPanel }
 import ./knobs { RampPanel, SkeletonPanel }
 import ./play
+import ./rules/session { Session }
 import ./stage/hand
 import ./stage/stage { Stage }
 import ./toolbar { Toolbar }
 import ./tracks { TracksPanel }
+
+// Only setting off from the top of the ramp gets fresh clay.
+claim never uses Session.nudged except [play.set_off]
 
 view Page() {
   <main on.keydown={if event.key == "Escape" { hand.cancel() } else { toolbar.hear_key(event) }}>

@@ -30,6 +30,8 @@ pub fn set_off(setup: Setup) {
 
 // Flicking a toy that hasn't set off yet is one more way to nudge it.
 pub fn flick(impulse: F64) {
+  claim if old @current.walk.trackway.prints.size > 0 { set_off never called }
+
   if @current.has_started { @current.flick(impulse) } else { nudge() }
   @is_paused = false
   quiver()
@@ -48,7 +50,11 @@ pub fn target_of(knob: Knob) -> Int? {
   if wanted == @current.walk.setup().get(knob) { none } else { wanted }
 }
 
-pub fn turn(knob: Knob, value: Int) { @current.turn(knob, value) }
+pub fn turn(knob: Knob, value: Int) {
+  claim @current.walk.trackway == old @current.walk.trackway
+
+  @current.turn(knob, value)
+}
 
 pub fn reset_knobs() {
   for knob in Knob.all { turn(knob, Setup {}.get(knob)) }

@@ -87,3 +87,21 @@ test "a tumble leaves its scramble in the clay, and a dent beyond the last print
   expect verdict_detail(tab).starts_with("After {count} steps,")
   expect numbers_in(attribute(tab, ".dent", "transform"))[0] > print_position(tab, count) + 400.0
 }
+
+test "no control but a nudge moves a print or wipes one out" {
+  set_time_limit(120s)
+  tab = open_toy()
+  tab.click("Nudge")
+  wait(1700ms)
+  places = List.filled_by(3, i => print_position(tab, i + 1))
+  strides = strides_shown(tab)
+  tab.type("Tilt", "46")
+  tab.type("Curve of the feet", "110")
+  for button in ["Pause", "Flick the tail", "Slow", "Normal"] { tab.click(button) }
+  expect strides_shown(tab) == strides
+  wait(1s)
+  tab.click("Reset all")
+  wait(1s)
+  expect strides_shown(tab).size == 7 and strides_shown(tab)[..3] == strides
+  expect List.filled_by(3, i => print_position(tab, i + 1)) == places
+}

@@ -13,12 +13,16 @@ const trailing_kicks = [0.0, -0.5]
 
 // The toy at rest on both feet, at the top of the ramp.
 pub fn standing(setup: Setup) -> Walk {
+  claim result.is_fresh() and result.setup() == setup
+
   lean = likely_lean(setup)
   Walk(setup, Motion { angles: Pair { stance: -lean, swing: lean } })
 }
 
 // The toy just after a nudge.
 pub fn nudged(setup: Setup) -> Walk {
+  claim result.is_fresh() and result.setup() == setup
+
   var best = standing(setup), most_steps = -1
   for motion in pushes(setup) {
     steps = steps_taken(Walk(setup, motion))

@@ -12,6 +12,8 @@ pub type Session {
   ticks: Int = 0,
   seconds_owed: F64 = 0.0,
 }
+  // The clay is smooth until the toy is nudged, so standing it up afresh wipes nothing out.
+  claim @has_started or @walk.trackway.prints.is_empty()
 
 // A sudden change would knock the toy over, so each knob takes this long to move by one.
 table ticks_a_notch(knob: Knob) -> Int {
@@ -27,12 +29,17 @@ pub fn Session.new(setup: Setup) -> Session {
 
 // A session whose toy has just set off from the top of the ramp, over fresh clay.
 pub fn Session.nudged(setup: Setup) -> Session {
+  claim result.is_walking() and result.walk.is_fresh()
+  claim result.wanted == setup and result.walk.setup() == setup
+
   Session { wanted: setup, walk: nudge.nudged(setup), has_started: true }
 }
 
 pub fn Session.is_walking(self) -> Bool { @has_started and @walk.fall is none }
 
 pub fn Session.turn(edit self, knob: Knob, value: Int) {
+  claim @walk.trackway == old @walk.trackway
+
   @wanted.set(knob, value)
   if not @has_started {
     @walk = nudge.standing(@wanted)
@@ -43,11 +50,15 @@ pub fn Session.turn(edit self, knob: Knob, value: Int) {
 }
 
 pub fn Session.flick(edit self, impulse: F64) {
+  claim @walk.trackway == old @walk.trackway
+
   if @is_walking() { @walk.flick(impulse) }
 }
 
 // Time passes in whole ticks, so a walk comes out the same at any frame rate.
 pub fn Session.pass(edit self, seconds: F64) {
+  claim @walk.trackway.continues(old @walk.trackway)
+
   // The hand does nothing unless it has been asked to move a knob.
   claim if old @walk.setup() == old @wanted { @walk.toy.from_hand == old @walk.toy.from_hand }
 
@@ -59,6 +70,10 @@ pub fn Session.pass(edit self, seconds: F64) {
 }
 
 fn Session.tick(edit self) {
+  proved require @is_walking()
+  claim @walk.trackway.continues(old @walk.trackway)
+  claim @walk.trackway.prints.size - old @walk.trackway.prints.size
+    == if @walk.toy.walker.stance == old @walk.toy.walker.stance { 0 } else { 1 }
   claim if old @walk.setup() == old @wanted {
     @walk.toy.from_hand == old @walk.toy.from_hand and @walk.setup() == @wanted
   }

@@ -22,6 +22,12 @@ pub fn Trackway.new() -> Trackway { Trackway { prints: [] } }
 pub fn Trackway.last_leg(self) -> Leg { @prints.last()?.leg else :left }
 pub fn Trackway.length(self) -> Int { @prints.last()?.at else 0 }
 
+// Every one of the earlier prints is still there, just as it was.
+pub spec fn Trackway.continues(self, earlier: Trackway) -> Bool {
+  @prints.size >= earlier.prints.size
+    and every i in 0..earlier.prints.size { @prints[i] == earlier.prints[i] }
+}
+
 pub fn Trackway.stamp(edit self, leg: Leg, at: Int) {
   proved require leg != @last_leg() and at > @length()
   claim @prints.size == old @prints.size + 1 and @prints[..old @prints.size] == old @prints

@@ -17,12 +17,17 @@ pub type Walk {
   claim @trackway.last_leg() == @toy.walker.stance and @trackway.length() == @toy.walker.foot
 
 pub fn Walk.new(setup: Setup, motion: Motion) -> Walk {
-  claim result.trackway.prints.is_empty()
+  claim result.is_fresh() and result.setup() == setup
 
   Walk { toy: Toy(Walker { setup, motion }) }
 }
 
 pub fn Walk.setup(self) -> Setup { @toy.walker.setup }
+
+// The clay is smooth, and all of the toy's energy is from the hand that stood it there.
+pub spec fn Walk.is_fresh(self) -> Bool {
+  @trackway.prints.is_empty() and @fall is none and @toy.from_slope == 0 and @toy.lost == 0
+}
 
 pub fn Walk.crash_site(self) -> F64? { @toy.walker.crash_site(try @fall) }
 
