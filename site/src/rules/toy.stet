@@ -28,7 +28,11 @@ pub fn Toy.coast(edit self, proposed: Walker) {
   claim @walker.energy().held <= old @walker.energy().held + slope_work(old @walker, @walker)
   claim @from_slope == old @from_slope + slope_work(old @walker, @walker)
   claim @from_hand == old @from_hand and @lost >= old @lost
-  claim identical(self, old self) or stands_like(@walker, proposed)
+  claim identical(self, old self) or @walker.stands_like(proposed)
+
+  // A move that's paid for is made in full, and one that would be at a standstill isn't refused.
+  claim if is_paid_for(old @walker, proposed) { identical(@walker, proposed) }
+  claim if is_paid_for(old @walker, proposed.slowed(0.0)) { @walker.stands_like(proposed) }
 
   had = @walker.energy()
   for share in brakes {
@@ -60,6 +64,6 @@ pub spec fn slope_work(from: Walker, to: Walker) -> Int {
   to.energy().descent - from.energy().descent
 }
 
-spec fn stands_like(walker: Walker, other: Walker) -> Bool {
-  walker.setup == other.setup and walker.stance == other.stance and walker.foot == other.foot
+pub spec fn is_paid_for(from: Walker, to: Walker) -> Bool {
+  to.energy().held <= from.energy().held + slope_work(from, to)
 }

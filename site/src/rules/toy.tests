@@ -1,3 +1,4 @@
+import ./helpers { Player, play_at_random }
 import ./mechanics { Motion, Pair }
 import ./setup { Setup }
 
@@ -40,6 +41,20 @@ test "the brakes only ever trim rounding off what the equations propose" (setup:
     toy.coast(proposed)
     expect toy.walker.motion.angles == proposed.motion.angles
     expect proposed.energy().held - toy.walker.energy().held <= 100
+  }
+}
+
+test "however it's played with, no move is refused, and only rounding is trimmed" (
+  player: Player,
+  seed: u64,
+) {
+  for tick in play_at_random(player, seed) {
+    proposed = tick.eased.next()
+    expect tick.after.motion.angles == proposed.motion.angles
+    expect tick.after.motion != tick.before.motion
+    if not tick.has_fallen {
+      expect proposed.energy().held - tick.after.energy().held <= 100
+    }
   }
 }
 

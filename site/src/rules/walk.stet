@@ -2,7 +2,7 @@
 // exactly one print.
 import ./setup { Setup }
 import ./mechanics { Motion }
-import ./toy { Toy, slope_work }
+import ./toy { Toy, is_paid_for, slope_work }
 import ./trackway { Trackway }
 import ./walker { Fall, Walker }
 
@@ -44,6 +44,15 @@ pub fn Walk.tick(edit self) {
   spec was = old @toy.walker
   claim @toy.walker.energy().held <= was.energy().held + slope_work(was, @toy.walker)
   claim @toy.from_hand == old @toy.from_hand and @setup() == old @setup()
+  claim @toy.from_slope == old @toy.from_slope + slope_work(was, @toy.walker)
+
+  // Until it falls, it makes each move that the equations give, if the slope has paid for that.
+  claim if old @fall is none { @fall == @toy.walker.fall() } else { identical(self, old self) }
+  claim if old @fall is none and is_paid_for(was, was.next().slowed(0.0)) {
+    @toy.walker.stands_like(was.next())
+  }
+
+  claim if @fall is none and is_paid_for(was, was.next()) { identical(@toy.walker, was.next()) }
 
   if @fall is not none { return }
   stood_on = @toy.walker.stance

@@ -93,13 +93,23 @@ pub fn Walker.crash_site(self, fall: Fall) -> F64 {
 
 // A positive impulse flicks the tail up. It's in newton meter seconds.
 pub fn Walker.flicked(self, impulse: F64) -> Walker {
-  claim result.setup == @setup and result.stance == @stance and result.foot == @foot
+  claim result.stands_like(self)
 
   Walker { ..self, motion: @machine().twisted(@motion, impulse) }
 }
 
 pub fn Walker.slowed(self, share: F64) -> Walker {
-  claim result.setup == @setup and result.stance == @stance and result.foot == @foot
+  claim result.stands_like(self)
+  claim if share == 1.0 { identical(result, self) }
 
+  if share == 1.0 { return self }
   Walker { ..self, motion: Motion { ..@motion, rates: @motion.rates * share } }
+}
+
+// The two differ in nothing but their speed.
+pub spec fn Walker.stands_like(self, other: Walker) -> Bool {
+  @setup == other.setup
+    and @stance == other.stance
+    and @foot == other.foot
+    and identical(@motion.angles, other.motion.angles)
 }

@@ -1,0 +1,62 @@
+import random
+import ./session { Session }
+import ./setup { Knob, Setup }
+import ./trackway { Print }
+import ./walker { Walker, tick_seconds, ticks_a_second }
+
+// What one tick of a session did. The hand first eases the toy from `before` to `eased`, and the
+// toy then moves by itself to `after`.
+pub data Tick {
+  before: Walker,
+  eased: Walker,
+  after: Walker,
+  new_prints: List<Print>,
+  from_hand: Int,
+  has_fallen: Bool,
+}
+
+pub fn watch_tick(edit session: Session) -> Tick {
+  was = session.walk.toy
+  count = session.walk.trackway.prints.size
+  session.pass(tick_seconds)
+  Tick {
+    before: was.walker,
+    eased: Walker { ..was.walker, setup: session.walk.setup() },
+    after: session.walk.toy.walker,
+    new_prints: session.walk.trackway.prints[count..].list(),
+    from_hand: session.walk.toy.from_hand - was.from_hand,
+    has_fallen: not session.is_walking(),
+  }
+}
+
+// How many times in a thousand ticks each kind of person moves a knob, and flicks the tail.
+pub table Player | turns: Int | flicks: Int {
+  watcher        | 0          | 0
+  tinkerer       | 5          | 0
+  meddler        | 5          | 5
+  pest           | 20         | 50
+}
+
+// Nudges a random toy, and plays with it for twenty seconds or until it falls.
+pub fn play_at_random(player: Player, seed: u64) -> List<Tick> {
+  var dice = random.new(seed), setup = Setup {}
+  for knob in Knob.all { setup.set(knob, position_of(knob, dice.float())) }
+  var session = Session.nudged(setup), ticks = List<Tick>()
+  while session.is_walking() and ticks.size < 20 * ticks_a_second {
+    if dice.below(1000) < player.turns {
+      knob = Knob.all[dice.below(Knob.all.size)]
+      session.turn(knob, position_of(knob, dice.float()))
+    }
+
+    // The hardest flick on the page is 0.035, up or down.
+    if dice.below(1000) < player.flicks { session.flick(0.07 * (dice.float() - 0.5)) }
+    ticks.push(watch_tick(edit session))
+  }
+
+  ticks
+}
+
+// This overshoots, so that a knob is often at one of its ends.
+fn position_of(knob: Knob, share: F64) -> Int {
+  knob.least + (F64(knob.most - knob.least) * (1.2 * share - 0.1)).to_int_clamped()
+}
