@@ -32,7 +32,7 @@ test "the tilt that's offered for a jig gives one" {
   tab.click("Nudge")
   wait(2s)
   tab.click("Tilt for a jig")
-  expect tab.value("Tilt") == "68"
+  expect tab.value("Tilt") == "69"
   expect becomes_true(15s, () => verdict(tab) == "Jig")
   expect verdict_detail(tab) == "A dance that repeats every 4 steps."
 }

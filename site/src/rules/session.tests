@@ -35,3 +35,12 @@ test "even a scramble comes out the same at any frame rate" {
   for _ in 0..197 { jerky.pass(13.0 / 128.0) }
   expect smooth.walk == jerky.walk
 }
+
+test "a flick that brings both legs to rest at once ends in a fall, and doesn't freeze the toy" {
+  setup = Setup { slope: 1, left_weight: 235, right_weight: 245, foot_curve: 23, tail_weight: 343 }
+  var session = Session.nudged(setup)
+  for _ in 0..12 { session.pass(tick_seconds) }
+  session.flick(-0.01)
+  session.pass(5.0)
+  expect session.walk.fall == :on_tail
+}

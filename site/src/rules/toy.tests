@@ -58,6 +58,16 @@ test "however it's played with, no move is refused, and only rounding is trimmed
   }
 }
 
+test "a toy doesn't freeze when both of its legs come to rest at the same moment" {
+  setup = Setup { slope: 1, left_weight: 100, right_weight: 300, foot_curve: 71, tail_weight: 187 }
+  var toy = Toy(striding(setup))
+  for _ in 0..300 {
+    if toy.walker.fall() is none { toy.coast(toy.walker.next()) }
+  }
+
+  expect toy.walker.fall() == :on_tail
+}
+
 test "a level ramp gives nothing" {
   var toy = Toy(striding(Setup { slope: 0 }))
   for _ in 0..120 { toy.coast(toy.walker.next()) }

@@ -30,7 +30,11 @@ fn Walker.machine(self) -> Machine { Machine(@setup, @stance) }
 
 pub fn Walker.energy(self) -> Energy {
   energies = @machine().energies(@motion, meters(@foot))
-  Energy { held: microjoules(energies.held), descent: microjoules(energies.descent) }
+
+  // A move is judged by the difference, so that's what is rounded. Rounding each by itself could
+  // make an honest move a microjoule too rich, at a moment when it has no speed to give up.
+  descent = microjoules(energies.descent)
+  Energy { held: descent + microjoules(energies.held - energies.descent), descent }
 }
 
 // In meters, from the top of the ramp.
