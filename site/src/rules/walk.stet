@@ -4,7 +4,7 @@ import ./setup { Setup }
 import ./mechanics { Motion }
 import ./toy { Toy, is_paid_for, slope_work }
 import ./trackway { Trackway }
-import ./walker { Fall, Walker }
+import ./walker { Fall, Walker, foot_comes_down }
 
 pub type Walk {
   pub readonly toy: Toy,
@@ -40,8 +40,15 @@ pub fn Walk.tick(edit self) {
     @trackway.prints.size == earlier.size + 1 and @trackway.prints[..earlier.size] == earlier
   }
 
-  // Left alone, the toy gains no more than the slope gives it.
+  // There's no print without a footfall, and no foot sinks in ahead without a print.
   spec was = old @toy.walker
+  claim if @trackway.prints.size > earlier.size {
+    was.is_about_to_land()
+  } else {
+    not foot_comes_down(was.motion.angles, @toy.walker.motion.angles)
+  }
+
+  // Left alone, the toy gains no more than the slope gives it.
   claim @toy.walker.energy().held <= was.energy().held + slope_work(was, @toy.walker)
   claim @toy.from_hand == old @toy.from_hand and @setup() == old @setup()
   claim @toy.from_slope == old @toy.from_slope + slope_work(was, @toy.walker)

@@ -44,10 +44,31 @@ pub fn Walker.angle_of(self, leg: Leg) -> F64 {
   if leg == @stance { @motion.angles.stance } else { @motion.angles.swing }
 }
 
+// Between these poses the free foot comes down out of the air, ahead of the other foot. A leading
+// foot is in the air while its leg slants more than the standing leg, and a lean of 0.01 puts the
+// feet 8 mm apart.
+pub spec fn foot_comes_down(from: Pair, to: Pair) -> Bool {
+  (was_sunk, is_sunk) = ((from.stance + from.swing) / 2.0, (to.stance + to.swing) / 2.0)
+  was_sunk < 0.0
+    and is_sunk >= 0.0
+    and from.stance + (to.stance - from.stance) * (was_sunk / (was_sunk - is_sunk)) > 0.01
+}
+
+// What a tick would make of the motion, if there were no clay in the way.
+spec fn Walker.unhindered(self) -> Motion {
+  Machine(@setup, @stance).advanced(@motion, tick_seconds)
+}
+
+pub spec fn Walker.is_about_to_land(self) -> Bool {
+  foot_comes_down(@motion.angles, @unhindered().angles)
+}
+
 // The walker one tick later.
 pub fn Walker.next(self) -> Walker {
   claim result.setup == @setup
   claim if result.stance == @stance { result.foot == @foot } else { result.foot > @foot }
+  claim (result.stance != @stance) == @is_about_to_land()
+  claim @is_about_to_land() or identical(result.motion, @unhindered())
 
   machine = @machine()
   swung = machine.advanced(@motion, tick_seconds)
@@ -60,8 +81,10 @@ pub fn Walker.next(self) -> Walker {
 // How far between these poses the leading foot comes down on the clay, if it does. The feet are
 // alike, so both touch when the legs mirror each other, which is when the body is level.
 fn landing_share(from: Pair, to: Pair) -> F64? {
-  lands = from.stance > least_landing_lean and from.body() < 0.0 and to.body() >= 0.0
-  if lands { from.body() / (from.body() - to.body()) } else { none }
+  if not (from.body() < 0.0 and to.body() >= 0.0) { return none }
+  share = from.body() / (from.body() - to.body())
+  lean = from.stance + (to.stance - from.stance) * share
+  if lean > least_landing_lean { share } else { none }
 }
 
 fn Walker.landing(self, touching: Motion) -> Walker {

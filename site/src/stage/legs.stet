@@ -21,7 +21,7 @@ fn tuck(walker: Walker, leg: Leg) -> F64 {
   shank = hip_to_ankle + ankle_to_sole - F64(walker.setup.foot_curve)
   depth = shank * (angles.swing.cos() - angles.stance.cos())
   clearance = (3.0 * (rates.stance - rates.swing)).clamp(0.0, 20.0)
-  min((max(depth, 0.0) + clearance) / max(angles.swing.cos(), 0.5), 250.0)
+  min((max(depth, 0.0) + clearance) / max(angles.swing.cos(), 0.5), 320.0)
 }
 
 pub view LegBones(walker: Walker, leg: Leg) {
