@@ -44,18 +44,39 @@ test "the brakes only ever trim rounding off what the equations propose" (setup:
   }
 }
 
-test "however it's played with, no move is refused, and only rounding is trimmed" (
-  player: Player,
-  seed: u64,
-) {
+fn expect_only_rounding_to_be_trimmed(player: Player, seed: u64) {
   for tick in play_at_random(player, seed) {
     proposed = tick.eased.next()
     expect tick.after.motion.angles == proposed.motion.angles
     expect tick.after.motion != tick.before.motion
+
+    // A print is rounded to the millimeter, which can put all 1.24 kg half a millimeter uphill.
+    rise = if tick.new_prints.is_empty() {
+      0.0
+    } else {
+      0.0005 * proposed.setup.slope_degrees().to_radians().sin()
+    }
+
+    (had, has) = (tick.eased.energy(), proposed.energy())
+    surplus = (has.held - had.held) - (has.descent - had.descent)
+    expect F64(surplus) <= 10.0 + 1.24 * 9.81 * rise * 1e6
+
+    // Each brake is ten times as hard as the one before.
     if not tick.has_fallen {
-      expect proposed.energy().held - tick.after.energy().held <= 100
+      expect has.held - tick.after.energy().held <= max(100, 10 * surplus)
     }
   }
+}
+
+test "however it's played with, no move is refused, and only rounding is trimmed" (
+  player: Player,
+  seed: u64,
+) {
+  expect_only_rounding_to_be_trimmed(player, seed)
+}
+
+test "a gentle landing whose print is rounded uphill is slowed, and isn't refused" {
+  expect_only_rounding_to_be_trimmed(:tinkerer, 7886)
 }
 
 test "a toy doesn't freeze when both of its legs come to rest at the same moment" {
