@@ -1,8 +1,9 @@
 // A person's time with the toy: what they've asked for, and the walk that's under way.
 import ./nudge
 import ./setup { Knob, Setup }
+import ./toy { Toy, hand_work, slope_work }
 import ./walk { Walk }
-import ./walker { tick_seconds }
+import ./walker { Walker, tick_seconds }
 
 pub type Session {
   // Where the knobs have been put. A walking toy catches up with this gradually.
@@ -14,6 +15,7 @@ pub type Session {
 }
   // The clay is smooth until the toy is nudged, so standing it up afresh wipes nothing out.
   claim @has_started or @walk.trackway.prints.is_empty()
+  claim @ticks >= 0
 
 // A sudden change would knock the toy over, so each knob takes this long to move by one.
 table ticks_a_notch(knob: Knob) -> Int {
@@ -21,6 +23,27 @@ table ticks_a_notch(knob: Knob) -> Int {
   :left_weight or :right_weight => 2
   :foot_curve                   => 3
   :tail_weight                  => 1
+}
+
+// No knob has moved, except by one notch toward where it's wanted.
+spec fn is_eased(from: Setup, to: Setup, wanted: Setup) -> Bool {
+  every knob: Knob {
+    to.get(knob) == from.get(knob)
+      or to.get(knob) == wanted.get(knob).clamp(from.get(knob) - 1, from.get(knob) + 1)
+  }
+}
+
+// How many more ticks a walking toy needs to catch up with this knob.
+spec fn Session.ticks_to_go(self, knob: Knob) -> Int {
+  notches = (@wanted.get(knob) - @walk.setup().get(knob)).abs()
+  max(notches * ticks_a_notch(knob) - @ticks % ticks_a_notch(knob), 0)
+}
+
+// Session.pass counts this down, so a knob arrives within 640 ticks of being turned.
+pub proof fn easing_ends(session: Session, knob: Knob) {
+  claim session.ticks_to_go(knob) <= 640
+  claim (session.ticks_to_go(knob) == 0)
+    == (session.walk.setup().get(knob) == session.wanted.get(knob))
 }
 
 pub fn Session.new(setup: Setup) -> Session {
@@ -39,6 +62,13 @@ pub fn Session.is_walking(self) -> Bool { @has_started and @walk.fall is none }
 
 pub fn Session.turn(edit self, knob: Knob, value: Int) {
   claim @walk.trackway == old @walk.trackway
+  claim @wanted.get(knob) == value.clamp(knob.least, knob.most)
+
+  // Turning a knob gives a walking toy nothing at once, and doesn't hold up the other knobs.
+  claim if old @is_walking() { identical(@walk, old @walk) }
+  claim every other: Knob {
+    other == knob or @ticks_to_go(other) <= (old self).ticks_to_go(other)
+  }
 
   @wanted.set(knob, value)
   if not @has_started {
@@ -51,6 +81,10 @@ pub fn Session.turn(edit self, knob: Knob, value: Int) {
 
 pub fn Session.flick(edit self, impulse: F64) {
   claim @walk.trackway == old @walk.trackway
+  spec was = old @walk.toy.walker
+  claim identical(@walk.toy.walker, if old @is_walking() { was.flicked(impulse) } else { was })
+  claim @walk.toy.from_hand == old @walk.toy.from_hand + hand_work(was, @walk.toy.walker)
+  claim identical(self, Session { ..old self, walk: @walk })
 
   if @is_walking() { @walk.flick(impulse) }
 }
@@ -61,6 +95,20 @@ pub fn Session.pass(edit self, seconds: F64) {
 
   // The hand does nothing unless it has been asked to move a knob.
   claim if old @walk.setup() == old @wanted { @walk.toy.from_hand == old @walk.toy.from_hand }
+
+  // Even then, it only moves the knobs a notch at a time, and never pushes the toy along.
+  claim before Toy.handle(held, moved) {
+    identical(moved, Walker { ..held.walker, setup: moved.setup })
+      and is_eased(held.walker.setup, moved.setup, old @wanted)
+  }
+
+  // Every tick that's due is taken, and brings each knob a tick nearer to arriving.
+  claim if old @is_walking() and old @seconds_owed + seconds >= tick_seconds { @ticks > old @ticks }
+  claim not (@is_walking() and @seconds_owed >= tick_seconds)
+  claim @wanted == old @wanted
+  claim every knob: Knob {
+    @ticks_to_go(knob) == max((old self).ticks_to_go(knob) - (@ticks - old @ticks), 0)
+  }
 
   @seconds_owed += seconds
   while @seconds_owed >= tick_seconds and @is_walking() {
@@ -78,12 +126,34 @@ fn Session.tick(edit self) {
     @walk.toy.from_hand == old @walk.toy.from_hand and @walk.setup() == @wanted
   }
 
+  // The hand is credited with just the work of that notch, and the toy gains no more than that and
+  // what the slope gives.
+  spec was = old @walk.toy.walker
+  claim is_eased(was.setup, @walk.setup(), @wanted)
+  claim @walk.toy.from_hand
+    == old @walk.toy.from_hand + hand_work(was, Walker { ..was, setup: @walk.setup() })
+  claim @walk.toy.from_slope
+    == old @walk.toy.from_slope
+      + slope_work(Walker { ..was, setup: @walk.setup() }, @walk.toy.walker)
+  claim @walk.toy.lost >= old @walk.toy.lost
+
+  claim Walk.tick.calls.size == 1 and @ticks == old @ticks + 1
+  claim every knob: Knob {
+    @ticks_to_go(knob) == max((old self).ticks_to_go(knob) - 1, 0)
+  }
+
   @ticks += 1
   if @walk.setup() != @wanted { @walk.adjust(@eased_setup()) }
   @walk.tick()
 }
 
 fn Session.eased_setup(self) -> Setup {
+  claim every knob: Knob {
+    now = @walk.setup().get(knob)
+    is_due = @ticks % ticks_a_notch(knob) == 0
+    result.get(knob) == if is_due { @wanted.get(knob).clamp(now - 1, now + 1) } else { now }
+  }
+
   var eased = @walk.setup()
   for knob in Knob.all {
     notch = (@wanted.get(knob) - eased.get(knob)).clamp(-1, 1)

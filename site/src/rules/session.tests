@@ -1,3 +1,5 @@
+import ./helpers { watch_tick }
+
 test "the toy stands still until it's nudged, and takes a change at once" {
   var session = Session(Setup {})
   session.turn(:foot_curve, 9999)
@@ -43,4 +45,36 @@ test "a flick that brings both legs to rest at once ends in a fall, and doesn't 
   session.flick(-0.01)
   session.pass(5.0)
   expect session.walk.fall == :on_tail
+}
+
+test "the longest way that a knob can be eased takes 640 ticks" {
+  var session = Session.nudged(Setup { slope: 80, foot_curve: 180 })
+  session.turn(:slope, 0)
+  for _ in 0..639 { session.pass(tick_seconds) }
+  expect session.walk.setup().slope == 1
+  session.pass(tick_seconds)
+  expect session.walk.setup() == session.wanted
+}
+
+test "a notch costs the hand under 5 millijoules, and the ticks between cost it nothing" {
+  var session = Session.nudged(Setup {})
+  knob = Knob.all[each(0..5)]
+  session.turn(knob, Setup {}.get(knob) + each(-15, 15))
+  for _ in 0..240 {
+    tick = watch_tick(edit session)
+    expect 0 <= tick.from_hand <= if tick.eased == tick.before { 0 } else { 5000 }
+  }
+
+  expect session.is_walking() and session.walk.setup() == session.wanted
+}
+
+test "raising a weight in mid-walk is put down to the hand, and lowering one isn't" {
+  var session = Session.nudged(Setup { slope: 5 })
+  at_first = session.walk.toy.from_hand
+  session.turn(:left_weight, 200)
+  session.pass(1.0)
+  expect session.walk.toy.from_hand == at_first
+  session.turn(:left_weight, 150)
+  session.pass(1.0)
+  expect (F64(session.walk.toy.from_hand - at_first) / 1e6).is_near(0.3 * 9.81 * 0.05, 0.005)
 }

@@ -64,6 +64,11 @@ pub spec fn slope_work(from: Walker, to: Walker) -> Int {
   to.energy().descent - from.energy().descent
 }
 
+// What a hand has to give, to turn one walker into the other.
+pub spec fn hand_work(from: Walker, to: Walker) -> Int {
+  max(to.energy().held - from.energy().held, 0)
+}
+
 pub spec fn is_paid_for(from: Walker, to: Walker) -> Bool {
   to.energy().held <= from.energy().held + slope_work(from, to)
 }

@@ -2,7 +2,7 @@
 // exactly one print.
 import ./setup { Setup }
 import ./mechanics { Motion }
-import ./toy { Toy, is_paid_for, slope_work }
+import ./toy { Toy, hand_work, is_paid_for, slope_work }
 import ./trackway { Trackway }
 import ./walker { Fall, Walker, foot_comes_down }
 
@@ -73,6 +73,9 @@ pub fn Walk.tick(edit self) {
 
 pub fn Walk.flick(edit self, impulse: F64) {
   claim @trackway == old @trackway and @toy.from_slope == old @toy.from_slope
+  spec was = old @toy.walker
+  claim @toy.from_hand == old @toy.from_hand + hand_work(was, @toy.walker)
+  claim identical(@toy.walker, if old @fall is none { was.flicked(impulse) } else { was })
 
   if @fall is not none { return }
   @toy.handle(@toy.walker.flicked(impulse))
@@ -82,6 +85,9 @@ pub fn Walk.flick(edit self, impulse: F64) {
 pub fn Walk.adjust(edit self, setup: Setup) {
   claim @setup() == setup
   claim @trackway == old @trackway and @toy.from_slope == old @toy.from_slope
+  spec was = old @toy.walker
+  claim @toy.from_hand == old @toy.from_hand + hand_work(was, @toy.walker)
+  claim identical(@toy.walker, Walker { ..was, setup })
 
   if setup == @setup() { return }
   @toy.handle(Walker { ..@toy.walker, setup })
