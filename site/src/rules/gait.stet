@@ -23,12 +23,26 @@ pub data Reading { gait: Gait, period: Period? = none }
 pub fn strides_needed(period: Period) -> Size { 2 * period + 4 }
 
 // Any two recent strides that fall on the same beat are within 3 mm, so a slow drift doesn't pass.
-spec fn repeats_every(period: Period, prints: [Print]) -> Bool {
+pub spec fn repeats_every(period: Period, prints: [Print]) -> Bool {
   first = prints.size - (2 * period + 4)
   first >= 0 and every later in first..prints.size {
     every earlier in first..later {
       (later - earlier) % period != 0 or -3 <= prints[later].stride - prints[earlier].stride <= 3
     }
+  }
+}
+
+// Whether a name is true to the prints, in all that it says about their repeating.
+pub spec fn Gait.fits(self, prints: [Print]) -> Bool {
+  is_tiny = prints.size > 0 and prints[prints.size - 1].stride < 80
+  is_repeating = any period in 1..=8 { repeats_every(period, prints) }
+  match self {
+    :shuffle => is_tiny
+    :waddle => not is_tiny and repeats_every(1, prints)
+    :limp => not is_tiny and repeats_every(2, prints) and not repeats_every(1, prints)
+    :jig =>
+      not is_tiny and is_repeating and not repeats_every(1, prints) and not repeats_every(2, prints)
+    :scramble | :settling => not is_tiny and not is_repeating
   }
 }
 
@@ -70,6 +84,12 @@ table gait_with(period: Period) -> Gait {
 pub fn read_gait(prints: [Print], touched_at: Size) -> Reading {
   claim if result.period is some(period) { repeats_every(period, prints) }
   claim (result.gait is :waddle | :limp | :jig) == (result.period is not none)
+  claim result.gait.fits(prints)
+
+  // The period goes with the name, and no shorter one would do.
+  claim (result.gait == :waddle) == (result.period == 1)
+  claim (result.gait == :limp) == (result.period == 2)
+  claim every shorter in 1..(result.period else 1) { not repeats_every(shorter, prints) }
 
   // Even steps are never called a limp or a jig, and nor is a limp called a jig.
   claim if result.gait == :waddle { repeats_every(1, prints) }

@@ -52,3 +52,18 @@ test "tiny strides are a shuffle, however alike they are" {
   expect reading_of(cycled([79], 10)) == Reading { gait: :shuffle }
   expect reading_of(cycled([80], 10)).gait == :waddle
 }
+
+test "a jig has its shortest period, though every multiple of that repeats too" {
+  pattern = [300, 250, 320, 230, 340, 210, 360, 190, 380]
+  for period in 3..=8 {
+    expect reading_of(cycled(pattern[..period], 40)) == Reading { gait: :jig, period }
+  }
+
+  expect reading_of(cycled(pattern, 40)) == Reading { gait: :scramble }
+}
+
+test "a scramble needs one foot's strides to differ by 15 mm, among the last twelve" {
+  creeping = List.filled_by(30, i => 200 + i)
+  expect reading_of(creeping + [234]).gait == :settling
+  expect reading_of(creeping + [235]).gait == :scramble
+}
