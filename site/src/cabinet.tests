@@ -44,3 +44,18 @@ test "with no room to save, it walks on and doesn't announce a cast at every ste
   wait(6s)
   expect verdict(tab) == "Waddle" and tab.count(css(".toast")) == 1
 }
+
+test "two tabs that find gaits at the same time keep one cast of each" {
+  set_time_limit(120s)
+  tabs = [open_toy(), open_toy()]
+  tabs[1].type("Tilt", each("0", "44"))
+  for tab in tabs {
+    tab.click("Fast")
+    tab.click("Nudge")
+  }
+
+  wait(5s)
+  count = if tabs[1].value("Tilt") == "0" { 2 } else { 1 }
+  for tab in tabs { expect tally(tab) == "{count} of 5 found" }
+  expect tabs.sum(tab => tab.count(css(".toast"))) == count
+}

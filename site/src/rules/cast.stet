@@ -12,8 +12,35 @@ pub type Stride = Int where 1 <= it <= 2000
 pub data Cast { gait: Gait, setup: Setup, strides: List<Stride> }
 pub Cast is Json
 
+// The gait has had this name at each of the last eight prints, and no hand has touched the toy for
+// sixteen.
+spec fn has_lasted(gait: Gait, prints: [Print], touched_at: Size) -> Bool {
+  gait != :settling
+    and prints.size - touched_at >= 16
+    and read_gait(prints, touched_at).gait == gait
+    and every ago in 1..8 {
+      read_gait(prints[..prints.size - ago], touched_at).gait == gait
+    }
+}
+
 // A toy on its way from one gait to another can pass through a third, which doesn't count.
 pub fn take_cast(prints: [Print], touched_at: Size, setup: Setup) -> Cast? {
+  claim (result is not none) == has_lasted(read_gait(prints, touched_at).gait, prints, touched_at)
+  claim if result is some(cast) {
+    cast.gait == read_gait(prints, touched_at).gait and cast.gait.fits(prints)
+  }
+
+  claim if result is some(cast) {
+    cast.setup == setup
+      and cast.strides.size == 8
+      and every i in 0..8 { cast.strides[i] == prints[prints.size - 8 + i].stride }
+  }
+
+  // Someone who measures the cast of a waddle or a limp finds that each foot keeps its stride.
+  claim if result is some(cast) and cast.gait is :waddle | :limp {
+    every i in 2..cast.strides.size { -3 <= cast.strides[i] - cast.strides[i - 2] <= 3 }
+  }
+
   if prints.size - touched_at < steps_untouched { return none }
   now = read_gait(prints, touched_at).gait
   if now == :settling { return none }

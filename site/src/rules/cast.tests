@@ -18,3 +18,22 @@ test "a gait isn't put down to a setup that has only just been changed" {
   expect cast_of_limp(30, 35) is none
   expect cast_of_limp(30, 34) is not none
 }
+
+fn cast_of(strides: [Int]) -> Cast? {
+  var track = trackway.Trackway()
+  for stride in strides {
+    track.stamp(track.last_leg().other(), track.length() + stride)
+  }
+
+  take_cast(track.prints, 0, Setup {})
+}
+
+test "each of the five gaits can be cast, but not a drift or smooth clay" {
+  expect cast_of(List.filled(30, 300))?.gait == :waddle
+  expect cast_of(List.filled_by(30, i => 300 + i % 2 * 20))?.gait == :limp
+  expect cast_of(List.filled_by(30, i => 300 + i % 8 * 20))?.gait == :jig
+  expect cast_of(List.filled_by(40, i => 200 + i * i * 7 % 101))?.gait == :scramble
+  expect cast_of(List.filled(30, 50))?.gait == :shuffle
+  expect cast_of(List.filled_by(40, i => 200 + i)) is none
+  expect cast_of([]) is none
+}

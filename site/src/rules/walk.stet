@@ -15,6 +15,7 @@ pub type Walk {
 }
   // The toy is always standing in its newest print.
   claim @trackway.last_leg() == @toy.walker.stance and @trackway.length() == @toy.walker.foot
+  claim @touched_at <= @trackway.prints.size
 
 pub fn Walk.new(setup: Setup, motion: Motion) -> Walk {
   claim result.is_fresh() and result.setup() == setup
@@ -52,6 +53,7 @@ pub fn Walk.tick(edit self) {
   claim @toy.walker.energy().held <= was.energy().held + slope_work(was, @toy.walker)
   claim @toy.from_hand == old @toy.from_hand and @setup() == old @setup()
   claim @toy.from_slope == old @toy.from_slope + slope_work(was, @toy.walker)
+  claim @touched_at == old @touched_at
 
   // Until it falls, it makes each move that the equations give, if the slope has paid for that.
   claim if old @fall is none { @fall == @toy.walker.fall() } else { identical(self, old self) }
@@ -76,6 +78,7 @@ pub fn Walk.flick(edit self, impulse: F64) {
   spec was = old @toy.walker
   claim @toy.from_hand == old @toy.from_hand + hand_work(was, @toy.walker)
   claim identical(@toy.walker, if old @fall is none { was.flicked(impulse) } else { was })
+  claim if old @fall is none { @touched_at == @trackway.prints.size }
 
   if @fall is not none { return }
   @toy.handle(@toy.walker.flicked(impulse))
@@ -88,6 +91,7 @@ pub fn Walk.adjust(edit self, setup: Setup) {
   spec was = old @toy.walker
   claim @toy.from_hand == old @toy.from_hand + hand_work(was, @toy.walker)
   claim identical(@toy.walker, Walker { ..was, setup })
+  claim @touched_at == if setup == was.setup { old @touched_at } else { @trackway.prints.size }
 
   if setup == @setup() { return }
   @toy.handle(Walker { ..@toy.walker, setup })
