@@ -100,6 +100,13 @@ pub fn Walk.adjust(edit self, setup: Setup) {
 
 // Goes on to the next landing, and returns false if there's a tumble first.
 pub fn Walk.take_step(edit self) -> Bool {
+  claim if result {
+    @trackway.prints.size == old @trackway.prints.size + 1 and @fall is none
+  }
+
+  claim result or @fall is not none or @trackway.prints.size == old @trackway.prints.size
+  claim @setup() == old @setup() and @toy.from_hand == old @toy.from_hand
+
   count = @trackway.prints.size
 
   // A toy that has teetered on one foot for ten seconds isn't walking.
