@@ -9,8 +9,9 @@ import ./stage/stage { Stage }
 import ./toolbar { Toolbar }
 import ./tracks { TracksPanel }
 
-// Only setting off from the top of the ramp gets fresh clay.
+// Only opening the page, and setting off from the top of the ramp, get fresh clay.
 claim never uses Session.nudged except [play.set_off]
+claim never uses Session.new except [play.first_session]
 
 view Page() {
   <main on.keydown={if event.key == "Escape" { hand.cancel() } else { toolbar.hear_key(event) }}>

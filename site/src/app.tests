@@ -27,6 +27,20 @@ test "it settles into a waddle, and limps once a weight is slid down" {
   expect verdict_detail(tab) == "A long step of 331 mm, then a short one of 313 mm."
 }
 
+test "a shuffle and a scramble aren't said to repeat" {
+  set_time_limit(120s)
+  (tilt, title, detail) = each(
+    ("0", "Shuffle", "Tiny steps, of less than 80 mm."),
+    ("71", "Scramble", "Uneven steps, which don't repeat."),
+  )
+  tab = open_toy()
+  tab.type("Tilt", tilt)
+  tab.click("Fast")
+  tab.click("Nudge")
+  expect becomes_true(10s, () => verdict(tab) == title)
+  expect verdict_detail(tab) == detail and tab.count(css(".evidence")) == 0
+}
+
 test "a light flick upsets a waddle, and it recovers" {
   tab = open_toy()
   tab.click("Flick the tail")

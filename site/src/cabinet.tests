@@ -27,6 +27,21 @@ test "a lasting limp is cast once, outlives a reload, and can be set up again" {
   expect becomes_true(15s, () => verdict(tab) == "Limp")
 }
 
+test "a waddle isn't cast until the hand has left it alone" {
+  set_time_limit(120s)
+  tab = open_toy()
+  tab.click("Fast")
+  tab.click("Nudge")
+  wait(2s)
+
+  // One notch is too little to upset the strides.
+  tab.type("Tail's bead", "241")
+  wait(2s)
+  expect verdict(tab) == "Waddle" and tally(tab) == "0 of 5 found"
+  wait(1s)
+  expect tally(tab) == "1 of 5 found"
+}
+
 test "a saved cast with an impossible setup is left out" {
   tab = open_toy()
   tab.store(:local, "casts", `[{"gait":"jig","setup":{"slope":68},"strides":[300]}]`)

@@ -12,13 +12,15 @@ pub table Pace | label: Str | rate: F64 {
   fast         | "Fast"     | 3.0
 }
 
-pub var current = Session(Setup {})
+pub var current = first_session()
 pub var pace = Pace.normal
 pub var is_paused = false
 pub var walks_begun = 0
 
 pub live print_count = @current.walk.trackway.prints.size
 pub live reading = read_gait(@current.walk.trackway.prints, @current.walk.touched_at)
+
+fn first_session() -> Session { Session(Setup {}) }
 
 pub fn nudge() { set_off(@current.wanted) }
 

@@ -47,6 +47,8 @@ pub proof fn easing_ends(session: Session, knob: Knob) {
 }
 
 pub fn Session.new(setup: Setup) -> Session {
+  claim not result.has_started and result.walk.is_fresh()
+
   Session { wanted: setup, walk: nudge.standing(setup) }
 }
 
@@ -97,6 +99,7 @@ pub fn Session.pass(edit self, seconds: F64) {
   claim if old @walk.setup() == old @wanted { @walk.toy.from_hand == old @walk.toy.from_hand }
 
   // Even then, it only moves the knobs a notch at a time, and never pushes the toy along.
+  claim never uses Toy.new
   claim before Toy.handle(held, moved) {
     identical(moved, Walker { ..held.walker, setup: moved.setup })
       and is_eased(held.walker.setup, moved.setup, old @wanted)

@@ -28,6 +28,28 @@ test "it has fallen once its chin or its tail is in the clay" {
   expect posed(-0.8, -0.4).fall() == :on_tail
 }
 
+test "it has also fallen once its standing leg lies flat" {
+  expect posed(1.29, -1.0).fall() is none and posed(1.31, -1.0).fall() == :on_nose
+  expect posed(-1.29, 1.0).fall() is none and posed(-1.31, 1.0).fall() == :on_tail
+}
+
+test "its energy is counted in microjoules" {
+  // Upright, it has 0.44 kg at a height of 0.4 m, 0.6 kg at 0.23 m, and 0.2 kg at 0.2 m.
+  level = Walker { ..posed(0.0, 0.0), setup: Setup { slope: 0 } }
+  expect level.energy() == Energy { held: 3_472_740, descent: 0 }
+
+  // A meter down a ramp of 8°, all 1.24 kg have dropped by 139.17 mm.
+  steep = Walker { ..level, setup: Setup { slope: 80 } }
+  expect steep.energy().descent == 1_692_957
+}
+
+test "a flick gives the energy of its own impulse" {
+  still = posed(-0.2, 0.2)
+  flicked = still.flicked(0.02)
+  work = 0.02 * flicked.motion.rates.body() / 2.0
+  expect work > 0.0 and F64(flicked.energy().held - still.energy().held).is_near(work * 1e6, 1.0)
+}
+
 // The free foot in millimeters, by plain geometry: where its print would be, and how high it is.
 fn free_foot(walker: Walker) -> Vector {
   Pair { stance, swing } = walker.motion.angles
