@@ -18,45 +18,91 @@ It's written in Stet, whose pages are experimental, and has been tried only in C
     stet test           # needs Node 22.15 or later, and Chromium
     stet prove
 
+## Open questions
+
+- **Is a trip a landing?** A foot that never gets clear after the legs cross, or that comes down
+  behind as the toy rocks back, takes no weight and leaves no print. Counting those would take new
+  physics, and prints that go uphill.
+- **Is a limp of 85 and 75 mm a shuffle?** Only the last stride decides, so it's called a limp and a
+  shuffle by turns, and is never cast.
+
 ## Its rules
 
-They're in site/src/rules. No proof covers what's drawn, so page tests read back the prints, the
-charts and the figures.
+They're in site/src/rules. A tick is 1/120 of a second. The proofs cover calls that return, so it's
+only tested that nothing panics. No proof covers what's drawn, or which values a view passes to a
+rule, so page tests read back the prints, the captions, the charts and the figures.
 
-**Each landing leaves exactly one print, in order** (walk.stet, trackway.stet).
+"Random play" below is random skeletons on random ramps, with their knobs turned and their tails
+flicked at random, watched at every tick (rules/helpers.tests).
 
-- Proved: a tick of time in which the weight passes to the other leg adds one print, and leaves the
-  earlier ones alone. No other tick adds one, and nor does a flick or an adjustment. Prints are
-  numbered in order, alternate between the feet and go downhill, and the toy stands in the newest.
-- Only tested: that the weight passes when the leading foot meets the clay.
+### Each landing leaves exactly one print, in order
 
-**A gait is called repeating only when the recent strides repeat** (gait.stet). A stride is the
-distance from one print to the next. A pattern of *n* strides repeats if, among the last 2*n* + 4,
-any two on the same beat are within 3 mm. It's a waddle if *n* is 1, a limp if it's 2, and a jig if
-it's 3 to 8.
+A foot lands when it comes down out of the air, more than 8 mm ahead of the other (walker.stet,
+walk.stet, trackway.stet, session.stet).
 
-- Proved: those three names are given only to strides that repeat. A waddle is never called a limp
-  or a jig, nor a limp a jig. A repeat is never missed, if the last stride is at least 80 mm.
-- Only tested: how the rest are divided into a shuffle, which is under 80 mm, a scramble, and a toy
-  that's still finding its feet.
+- Proved: a tick that takes the legs through the angles of a landing adds one print. A tick adds
+  one only if the equations bring a foot down, and the weight then passes to that leg.
+- Proved: the calls that the page makes for time, a flick and a knob leave the earlier prints alone,
+  and the last two add none. The page starts a fresh session only as it opens, or sets the toy off.
+- Proved: prints are numbered in order, alternate from the right foot and go downhill, and the toy
+  stands in the newest. The strides add up to where each print is. Asking for a stretch of clay gives
+  just the prints that are in it.
+- Only tested, in random play: that those angles are where the sole really meets the clay, and that
+  the print is within 1 mm of that spot. If the foot skims in, it's somewhere along that tick's skim.
+  Also that a free foot more than 50 mm deep means a fall within half a second, with no more prints.
 
-**The dinosaur gains energy only from the slope or your hand** (toy.stet).
+### A gait is called repeating only when the recent strides repeat
+
+A stride is the distance from one print to the next. A pattern of *n* strides repeats if, among the
+last 2*n* + 4, any two on the same beat are within 3 mm. It's a waddle if *n* is 1, a limp if it's 2,
+and a jig if it's 3 to 8 (gait.stet, cast.stet, forecast.stet).
+
+- Proved: those three names are given only to strides that repeat. The period goes with the name,
+  and is the shortest that repeats. It's a shuffle just when the last stride is under 80 mm, and
+  otherwise a repeat is never missed.
+- Proved: the prints give a cast just when one of the five gaits has been named at eight prints in a
+  row, sixteen or more steps after the last touch. The cast has that name and the last eight strides.
+  In a cast of a waddle or a limp, each stride is within 3 mm of that foot's one before.
+- Proved: the map's gait is named by the same rule, from the prints of a 60-step trial with hands
+  off, and its strides are the last twelve. The tilt that's chosen for a gait is one where the map
+  has it, and there's one whenever the map has it anywhere.
+- Only tested: how the rest are divided into a scramble and a toy that's still finding its feet;
+  that a trial is the walk that a nudge on the page gives; that the chosen tilt is in the middle of
+  the widest band; and that the cabinet keeps one cast of each gait, even with two tabs open.
+- Checked as it's loaded: that a saved cast's numbers are in range. Its name is taken on trust.
+
+### The dinosaur gains energy only from the slope or your hand
+
+The equations propose each move, and the toy's account decides (toy.stet, walk.stet, session.stet).
 
 - Checked on every tick: a move that would have more energy than the slope has paid for is slowed
   until it doesn't, or refused.
 - Proved: no tick gets past that check. To the microjoule, the toy's energy is what the hand and the
-  slope gave, less its losses, which are never negative. Once the toy has caught up with the
-  sliders, the passing of time brings nothing from the hand.
-- Only tested: the formula for the energy, against a separate model made of point masses. Also that
-  the equations keep energy by themselves, so that the check trims only rounding.
+  slope gave, less its losses, which are never negative.
+- Proved: until the toy falls, a move that's paid for is made in full. One is refused only if it
+  would be too rich even at a standstill.
+- Proved: the hand is credited with just the energy that a flick or an adjustment adds. As time
+  passes, all that the hand does is move each knob toward its slider, by at most a notch a tick,
+  with the legs' angles and speeds left alone. Unless the toy falls, a knob arrives within 640 ticks
+  of its last turn. Once they all have, time brings nothing from the hand.
+- Only tested: the formula for the energy, against a separate model made of point masses; that a
+  notch costs the hand under 5 mJ in the first waddle; and that the ticks keep time with the clock.
+- Only tested, in random play: that the equations keep energy by themselves, apart from rounding. So
+  the check trims at most 0.1 mJ, or ten times what rounding added, and refuses no move. That
+  matters, since a refused move would be proposed again, and leave the toy frozen.
 
 ## What's simplified
 
 The model is flat, and its ramp has no end. Each leg is a straight rod that never slips or bounces,
-and the free foot passes through the ground as the legs cross, where a real toy would rock sideways.
-The bending knee, the jaw and the tail's quiver are only drawn. The nudge is a practiced one, which
-tries up to 32 pushes in private and gives the best. A toy that's eased to a tilt may settle into
-another gait than the map shows for a nudge there, or fall.
+and the clay stops the free foot only when it lands. So that foot passes through the ground as the
+legs cross, where a real toy would rock sideways, by under 5 mm in the first waddle. If it doesn't
+get clear again the toy trips, and the rod can be over 200 mm deep by the end of the fall.
+
+The bending knee, the jaw and the tail's quiver are only drawn. It's tested in random play that the
+knee bends enough to keep the free foot out of the clay, even in a fall.
+
+The nudge is a practiced one, which tries up to 32 pushes in private and gives the best. A toy
+that's eased to a tilt may settle into another gait than the map shows for a nudge there, or fall.
 
 ## Stet's parts
 
