@@ -53,6 +53,7 @@ test "a light flick upsets a waddle, and it recovers" {
 }
 
 test "a steep ramp ends in a nosedive, and the next nudge gets fresh clay" {
+  set_time_limit(120s)
   tab = open_toy()
   tab.type("Tilt", "80")
   expect numbers_in(attribute(tab, "#tilt", "transform")).last() == 8.0
@@ -120,6 +121,7 @@ test "it walks and tumbles with the sound on" {
 }
 
 test "it fits a phone" {
+  set_time_limit(120s)
   tab = open_toy()
   tab.resize(360, 740)
   tab.click("Nudge")

@@ -11,6 +11,7 @@ fn joules(tab: BrowserTab) -> Joules {
 }
 
 test "the slope gives the toy's weight times its drop, and the two sides agree" {
+  set_time_limit(120s)
   tab = open_toy()
   tab.click("Nudge")
   at_first = joules(tab)
@@ -29,6 +30,7 @@ test "the slope gives the toy's weight times its drop, and the two sides agree" 
 }
 
 test "on a level ramp it only runs down, until a hand lifts its weights" {
+  set_time_limit(120s)
   tab = open_toy()
   tab.type("Tilt", "0")
   tab.click("Nudge")

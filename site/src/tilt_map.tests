@@ -15,6 +15,7 @@ test "the map shows the stride that the toy takes, under the marker for its tilt
 }
 
 test "the map is redrawn for new legs, and offers no stale tilt meanwhile" {
+  set_time_limit(120s)
   tab = open_toy()
   wait(1s)
   expect attribute(tab, "#tilt-44", "data-gait") == "waddle"

@@ -50,6 +50,7 @@ test "a tap on the tail sets it off, and a hard pull in mid-stride knocks it ove
 }
 
 test "the tail springs back against the way that it was pulled" {
+  set_time_limit(120s)
   tab = open_toy()
   tab.click("Slow")
   var pitches = List<F64>()

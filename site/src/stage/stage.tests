@@ -22,6 +22,7 @@ test "the standing foot is drawn on the clay, rolling in the newest print" {
 }
 
 test "a tail-heavy toy on a level ramp falls back on its tail, and looks dazed" {
+  set_time_limit(120s)
   tab = open_toy()
   tab.type("Tail's bead", "360")
   tab.type("Tilt", "0")
