@@ -67,3 +67,9 @@ test "a scramble needs one foot's strides to differ by 15 mm, among the last twe
   expect reading_of(creeping + [234]).gait == :settling
   expect reading_of(creeping + [235]).gait == :scramble
 }
+
+test "a waddle that's been jogged by a few millimeters isn't a limp or a jig" {
+  // These are what the first waddle does as its tail's bead, or its right weight, is slid a little.
+  jog: List<Int> = each([326, 322, 323, 323], [320, 323, 324], [324, 320])
+  expect reading_of(cycled([323], 20) + jog) == Reading { gait: :settling }
+}
