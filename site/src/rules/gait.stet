@@ -32,6 +32,14 @@ pub spec fn repeats_every(period: Period, prints: [Print]) -> Bool {
   }
 }
 
+// Among the last eight strides, each is longer than both of its neighbors, or shorter than both.
+spec fn goes_long_and_short(prints: [Print]) -> Bool {
+  prints.size >= 8 and every i in prints.size - 7..prints.size - 1 {
+    (before, stride, after) = (prints[i - 1].stride, prints[i].stride, prints[i + 1].stride)
+    stride > max(before, after) or stride < min(before, after)
+  }
+}
+
 // Whether a name is true to the prints, in all that it says about their repeating.
 pub spec fn Gait.fits(self, prints: [Print]) -> Bool {
   is_tiny = prints.size > 0 and prints[prints.size - 1].stride < 80
@@ -97,6 +105,9 @@ pub fn read_gait(prints: [Print], touched_at: Size) -> Reading {
   claim if result.gait == :jig {
     not repeats_every(1, prints) and not repeats_every(2, prints)
   }
+
+  // A limp's steps are long and short by turns, all through the strides that it's named from.
+  claim if result.gait == :limp { goes_long_and_short(prints) }
 
   // A pattern of full strides is never missed.
   claim every period in 1..=8 {

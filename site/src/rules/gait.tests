@@ -73,3 +73,18 @@ test "a waddle that's been jogged by a few millimeters isn't a limp or a jig" {
   jog: List<Int> = each([326, 322, 323, 323], [320, 323, 324], [324, 320])
   expect reading_of(cycled([323], 20) + jog) == Reading { gait: :settling }
 }
+
+type Jog = Int where -6 <= it <= 6
+type Ago = Int where 0 <= it <= 20
+
+test "two odd strides don't lengthen the period of a steady walk" (
+  first: Jog,
+  second: Jog,
+  ago: Ago,
+) {
+  pattern: List<Int> = each([300], [300, 250], [300, 250, 200], [300, 250, 320, 230])
+  var strides = cycled(pattern, 40)
+  strides[38 - ago] += first
+  strides[39 - ago] += second
+  if reading_of(strides).period is some(period) { expect period == pattern.size }
+}
