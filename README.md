@@ -54,12 +54,16 @@ walk.stet, trackway.stet, session.stet).
 ### A gait is called repeating only when the recent strides repeat
 
 A stride is the distance from one print to the next. A pattern of *n* strides repeats if, among the
-last 2*n* + 4, any two on the same beat are within 3 mm. It's a waddle if *n* is 1, a limp if it's 2,
-and a jig if it's 3 to 8 (gait.stet, cast.stet, forecast.stet).
+last 2*n* + 4, any two on the same beat are within 3 mm. It also has to differ from each shorter
+pattern, in the same way every time round. It's a waddle if *n* is 1, a limp if it's 2, and a jig if
+it's 3 to 8 (gait.stet, cast.stet, forecast.stet).
 
-- Proved: those three names are given only to strides that repeat. The period goes with the name,
-  and is the shortest that repeats. It's a shuffle just when the last stride is under 80 mm, and
-  otherwise a repeat is never missed.
+- Proved: those three names are given only to strides that repeat, and a limp's are long and short
+  by turns. The period goes with the name, and is the shortest pattern's.
+- Proved: it's a shuffle just when the last stride is under 80 mm. Otherwise even steps are always a
+  waddle, and steps that repeat in pairs more than 3 mm apart are always a limp.
+- Only tested: that two odd strides don't turn a steady walk into a jig, and that a jig which
+  repeats exactly is never missed.
 - Proved: the prints give a cast just when one of the five gaits has been named at eight prints in a
   row, sixteen or more steps after the last touch. The cast has that name and the last eight strides.
   In a cast of a waddle or a limp, each stride is within 3 mm of that foot's one before.

@@ -40,17 +40,27 @@ spec fn goes_long_and_short(prints: [Print]) -> Bool {
   }
 }
 
+spec fn changes_at_every_step(prints: [Print]) -> Bool {
+  prints.size >= 8 and every i in prints.size - 7..prints.size {
+    (prints[i].stride - prints[i - 1].stride).abs() > 3
+  }
+}
+
+spec fn is_pattern(period: Period, prints: [Print]) -> Bool {
+  repeats_every(period, prints) and has_distinct_beats(prints, period)
+}
+
 // Whether a name is true to the prints, in all that it says about their repeating.
 pub spec fn Gait.fits(self, prints: [Print]) -> Bool {
   is_tiny = prints.size > 0 and prints[prints.size - 1].stride < 80
-  is_repeating = any period in 1..=8 { repeats_every(period, prints) }
+  has_pattern = any period in 1..=8 { is_pattern(period, prints) }
   match self {
     :shuffle => is_tiny
     :waddle => not is_tiny and repeats_every(1, prints)
-    :limp => not is_tiny and repeats_every(2, prints) and not repeats_every(1, prints)
+    :limp => not is_tiny and is_pattern(2, prints) and not repeats_every(1, prints)
     :jig =>
-      not is_tiny and is_repeating and not repeats_every(1, prints) and not repeats_every(2, prints)
-    :scramble | :settling => not is_tiny and not is_repeating
+      not is_tiny and has_pattern and not repeats_every(1, prints) and not is_pattern(2, prints)
+    :scramble | :settling => not is_tiny and not has_pattern
   }
 }
 
@@ -71,12 +81,32 @@ fn repeats(prints: [Print], period: Period) -> Bool {
   true
 }
 
+// Even steps with two odd ones among them also repeat, at any period that keeps those two apart. So
+// a pattern has to differ from each shorter one, and in the same way every time round.
+fn has_distinct_beats(prints: [Print], period: Period) -> Bool {
+  recent = latest(prints, strides_needed(period))
+  every shorter in 1..period {
+    any beat in 0..period { outstrides(recent, period, beat, (beat + shorter) % period) }
+  }
+}
+
+// Whether every stride on one beat is longer than every stride on another.
+fn outstrides(prints: [Print], period: Period, long_beat: Int, short_beat: Int) -> Bool {
+  every long in 0..prints.size {
+    every short in 0..prints.size {
+      long % period != long_beat
+        or short % period != short_beat
+        or prints[long].stride > prints[short].stride
+    }
+  }
+}
+
 fn shortest_period(prints: [Print]) -> Period? {
-  claim if result is some(period) { repeats_every(period, prints) }
-  claim every shorter in 1..(result else 9) { not repeats_every(shorter, prints) }
+  claim if result is some(period) { is_pattern(period, prints) }
+  claim every shorter in 1..(result else 9) { not is_pattern(shorter, prints) }
 
   for period in 1..=8 {
-    if repeats(prints, period) { return period }
+    if repeats(prints, period) and has_distinct_beats(prints, period) { return period }
   }
 
   none
@@ -97,23 +127,27 @@ pub fn read_gait(prints: [Print], touched_at: Size) -> Reading {
   // The period goes with the name, and no shorter one would do.
   claim (result.gait == :waddle) == (result.period == 1)
   claim (result.gait == :limp) == (result.period == 2)
-  claim every shorter in 1..(result.period else 1) { not repeats_every(shorter, prints) }
+  claim every shorter in 1..(result.period else 1) { not is_pattern(shorter, prints) }
 
   // Even steps are never called a limp or a jig, and nor is a limp called a jig.
   claim if result.gait == :waddle { repeats_every(1, prints) }
   claim if result.gait == :limp { repeats_every(2, prints) and not repeats_every(1, prints) }
-  claim if result.gait == :jig {
-    not repeats_every(1, prints) and not repeats_every(2, prints)
-  }
+  claim if result.gait == :jig { not repeats_every(1, prints) and not is_pattern(2, prints) }
 
   // A limp's steps are long and short by turns, all through the strides that it's named from.
   claim if result.gait == :limp { goes_long_and_short(prints) }
 
   // A pattern of full strides is never missed.
   claim every period in 1..=8 {
-    if repeats_every(period, prints) and prints[prints.size - 1].stride >= 80 {
+    if is_pattern(period, prints) and prints[prints.size - 1].stride >= 80 {
       result.period is not none
     }
+  }
+
+  // So even steps are a waddle, and steps that repeat in pairs over 3 mm apart are a limp.
+  claim if result.gait != :shuffle and repeats_every(1, prints) { result.gait == :waddle }
+  claim if result.gait != :shuffle and repeats_every(2, prints) and changes_at_every_step(prints) {
+    result.gait == :limp
   }
 
   last = prints.last() else return Reading { gait: :settling }

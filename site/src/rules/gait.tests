@@ -88,3 +88,15 @@ test "two odd strides don't lengthen the period of a steady walk" (
   strides[39 - ago] += second
   if reading_of(strides).period is some(period) { expect period == pattern.size }
 }
+
+// So few lengths make for many ties and near misses.
+type Beat = Int where 300 <= it <= 306
+
+test "strides that repeat exactly are always given a period" (beats: [Beat; 8], period: Period) {
+  strides = cycled(beats[..period].map(beat => Int(beat)), 40)
+  expect reading_of(strides).period is some(named) and named <= period
+}
+
+test "a small jig isn't taken for a limp because its alternate strides are within 3 mm" {
+  expect reading_of(cycled([97, 102, 100, 99], 20)) == Reading { gait: :jig, period: 4 }
+}
