@@ -1,3 +1,5 @@
+import ./nudge
+
 fn cast_of_limp(steps: Size, touched_at: Size) -> Cast? {
   var track = trackway.Trackway()
   for i in 0..20 + steps {
@@ -36,4 +38,17 @@ test "each of the five gaits can be cast, but not a drift or smooth clay" {
   expect cast_of(List.filled(30, 50))?.gait == :shuffle
   expect cast_of(List.filled_by(40, i => 200 + i)) is none
   expect cast_of([]) is none
+}
+
+test "a toy that runs down smoothly isn't cast as a scramble" {
+  setup = Setup { slope: 8, left_weight: 164, right_weight: 311, foot_curve: 166, tail_weight: 120 }
+  var walk = nudge.nudged(setup)
+  while walk.take_step() {
+    expect take_cast(walk.trackway.prints, 0, setup)?.gait != :scramble
+  }
+
+  // Each foot's stride is shorter than its last, right up to the fall.
+  prints = walk.trackway.prints
+  expect prints.size > 32
+  for i in 14..prints.size { expect prints[i].stride <= prints[i - 2].stride }
 }
