@@ -137,6 +137,13 @@ pub fn read_gait(prints: [Print], touched_at: Size) -> Reading {
   // A limp's steps are long and short by turns, all through the strides that it's named from.
   claim if result.gait == :limp { goes_long_and_short(prints) }
 
+  // A scrambling toy has been left alone for a while, and isn't just running down: one of its feet
+  // has lately reached further than it did the time before.
+  claim if result.gait == :scramble {
+    prints.size - touched_at >= 24
+      and any i in prints.size - 10..prints.size { prints[i].stride > prints[i - 2].stride }
+  }
+
   // A pattern of full strides is never missed.
   claim every period in 1..=8 {
     if is_pattern(period, prints) and prints[prints.size - 1].stride >= 80 {
