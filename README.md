@@ -62,6 +62,8 @@ it's 3 to 8 (gait.stet, cast.stet, forecast.stet).
   by turns. The period goes with the name, and is the shortest pattern's.
 - Proved: it's a shuffle just when the last stride is under 80 mm. Otherwise even steps are always a
   waddle, and steps that repeat in pairs more than 3 mm apart are always a limp.
+- Proved: a scramble is named only 24 or more steps after the last touch, and never while each
+  foot's strides are just dwindling.
 - Only tested: that two odd strides don't turn a steady walk into a jig, and that a jig which
   repeats exactly is never missed.
 - Proved: the prints give a cast just when one of the five gaits has been named at eight prints in a
@@ -70,7 +72,7 @@ it's 3 to 8 (gait.stet, cast.stet, forecast.stet).
 - Proved: the map's gait is named by the same rule, from the prints of a 60-step trial with hands
   off, and its strides are the last twelve. The tilt that's chosen for a gait is one where the map
   has it, and there's one whenever the map has it anywhere.
-- Only tested: how the rest are divided into a scramble and a toy that's still finding its feet;
+- Only tested: how uneven a scramble has to be;
   that a trial is the walk that a nudge on the page gives; that the chosen tilt is in the middle of
   the widest band; and that the cabinet keeps one cast of each gait, even with two tabs open.
 - Checked as it's loaded: that a saved cast's numbers are in range. Its name is taken on trust.

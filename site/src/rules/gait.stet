@@ -10,7 +10,7 @@ pub type Period = Int where 1 <= it <= 8
 pub const shortest_full_stride = 80
 
 // A toy gets this many steps to settle after a touch. After that, it's scrambling if its strides
-// don't repeat, and one foot's recent ones differ by this many millimeters.
+// don't repeat, don't merely dwindle, and one foot's recent ones differ by this many millimeters.
 const steps_to_settle = 24
 const scramble_spread = 15
 
@@ -161,8 +161,14 @@ pub fn read_gait(prints: [Print], touched_at: Size) -> Reading {
   if last.stride < shortest_full_stride { return Reading { gait: :shuffle } }
   if shortest_period(prints) is some(period) { return Reading { gait: gait_with(period), period } }
   has_had_time = prints.size - touched_at >= steps_to_settle
-  Reading {
-    gait: if has_had_time and is_uneven(latest(prints, 12)) { :scramble } else { :settling },
+  is_scrambling = has_had_time and has_lunged(prints) and is_uneven(latest(prints, 12))
+  Reading { gait: if is_scrambling { :scramble } else { :settling } }
+}
+
+// Whether one of the last ten strides is clearly longer than that foot's one before.
+fn has_lunged(prints: [Print]) -> Bool {
+  any i in max(prints.size - 10, 2)..prints.size {
+    prints[i].stride - prints[i - 2].stride > tolerance
   }
 }
 

@@ -100,3 +100,9 @@ test "strides that repeat exactly are always given a period" (beats: [Beat; 8], 
 test "a small jig isn't taken for a limp because its alternate strides are within 3 mm" {
   expect reading_of(cycled([97, 102, 100, 99], 20)) == Reading { gait: :jig, period: 4 }
 }
+
+test "dwindling strides are a scramble only if one is over 3 mm longer than that foot's last" {
+  dwindling = List.filled_by(30, i => 300 - 4 * i)
+  expect reading_of(dwindling + [dwindling[28] + 3]).gait == :settling
+  expect reading_of(dwindling + [dwindling[28] + 4]).gait == :scramble
+}
