@@ -52,3 +52,7 @@ test "a toy that runs down smoothly isn't cast as a scramble" {
   expect prints.size > 32
   for i in 14..prints.size { expect prints[i].stride <= prints[i - 2].stride }
 }
+
+test "a limp whose short step is under 80 mm is cast as a limp" {
+  expect cast_of(List.filled_by(30, i => 85 - i % 2 * 10))?.gait == :limp
+}

@@ -106,3 +106,8 @@ test "dwindling strides are a scramble only if one is over 3 mm longer than that
   expect reading_of(dwindling + [dwindling[28] + 3]).gait == :settling
   expect reading_of(dwindling + [dwindling[28] + 4]).gait == :scramble
 }
+
+test "one short stumble among long strides isn't a shuffle" {
+  // A real toy takes these five steps, and then falls.
+  expect reading_of([288, 291, 265, 316, 55]).gait == :settling
+}
