@@ -137,6 +137,11 @@ pub fn read_gait(prints: [Print], touched_at: Size) -> Reading {
   // A limp's steps are long and short by turns, all through the strides that it's named from.
   claim if result.gait == :limp { goes_long_and_short(prints) }
 
+  // A shuffle's steps are all tiny, for as far back as the longest pattern goes.
+  claim if result.gait == :shuffle {
+    every i in max(prints.size - 8, 0)..prints.size { prints[i].stride < 80 }
+  }
+
   // A scrambling toy has been left alone for a while, and isn't just running down: one of its feet
   // has lately reached further than it did the time before.
   claim if result.gait == :scramble {

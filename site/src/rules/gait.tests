@@ -111,3 +111,15 @@ test "one short stumble among long strides isn't a shuffle" {
   // A real toy takes these five steps, and then falls.
   expect reading_of([288, 291, 265, 316, 55]).gait == :settling
 }
+
+type NearlyTiny = Int where 70 <= it <= 90
+
+test "a steady walk is a shuffle at every step, or at none" (
+  beats: [NearlyTiny; 8],
+  period: Period,
+) {
+  pattern = beats[..period].map(beat => Int(beat))
+  for count in 30..38 {
+    expect (reading_of(cycled(pattern, count)).gait == :shuffle) == pattern.all(beat => beat < 80)
+  }
+}
