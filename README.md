@@ -23,8 +23,6 @@ It's written in Stet, whose pages are experimental, and has been tried only in C
 - **Is a trip a landing?** A foot that never gets clear after the legs cross, or that comes down
   behind as the toy rocks back, takes no weight and leaves no print. Counting those would take new
   physics, and prints that go uphill.
-- **Is a limp of 85 and 75 mm a shuffle?** Only the last stride decides, so it's called a limp and a
-  shuffle by turns, and is never cast.
 
 ## Its rules
 
@@ -60,7 +58,7 @@ it's 3 to 8 (gait.stet, cast.stet, forecast.stet).
 
 - Proved: those three names are given only to strides that repeat, and a limp's are long and short
   by turns. The period goes with the name, and is the shortest pattern's.
-- Proved: it's a shuffle just when the last stride is under 80 mm. Otherwise even steps are always a
+- Proved: it's a shuffle just when the last eight strides are all under 80 mm. Otherwise even steps are always a
   waddle, and steps that repeat in pairs more than 3 mm apart are always a limp.
 - Proved: a scramble is named only 24 or more steps after the last touch, and never while each
   foot's strides are just dwindling.

@@ -50,9 +50,15 @@ spec fn is_pattern(period: Period, prints: [Print]) -> Bool {
   repeats_every(period, prints) and has_distinct_beats(prints, period)
 }
 
+// The last eight strides are all under 80 mm. No pattern is longer, so a steady walk is a shuffle
+// at every step or at none.
+spec fn are_tiny(prints: [Print]) -> Bool {
+  prints.size > 0 and every i in max(prints.size - 8, 0)..prints.size { prints[i].stride < 80 }
+}
+
 // Whether a name is true to the prints, in all that it says about their repeating.
 pub spec fn Gait.fits(self, prints: [Print]) -> Bool {
-  is_tiny = prints.size > 0 and prints[prints.size - 1].stride < 80
+  is_tiny = are_tiny(prints)
   has_pattern = any period in 1..=8 { is_pattern(period, prints) }
   match self {
     :shuffle => is_tiny
@@ -101,6 +107,15 @@ fn outstrides(prints: [Print], period: Period, long_beat: Int, short_beat: Int) 
   }
 }
 
+proof fn wide_pairs_are_distinct(prints: [Print]) {
+  require repeats_every(2, prints) and changes_at_every_step(prints)
+  claim has_distinct_beats(prints, 2)
+
+  recent = latest(prints, 8)
+  prove every i in 0..8 { recent[i].stride == prints[prints.size - 8 + i].stride }
+  prove outstrides(recent, 2, 0, 1) or outstrides(recent, 2, 1, 0)
+}
+
 fn shortest_period(prints: [Print]) -> Period? {
   claim if result is some(period) { is_pattern(period, prints) }
   claim every shorter in 1..(result else 9) { not is_pattern(shorter, prints) }
@@ -137,10 +152,8 @@ pub fn read_gait(prints: [Print], touched_at: Size) -> Reading {
   // A limp's steps are long and short by turns, all through the strides that it's named from.
   claim if result.gait == :limp { goes_long_and_short(prints) }
 
-  // A shuffle's steps are all tiny, for as far back as the longest pattern goes.
-  claim if result.gait == :shuffle {
-    every i in max(prints.size - 8, 0)..prints.size { prints[i].stride < 80 }
-  }
+  // One full stride among the last eight is enough to rule out a shuffle.
+  claim (result.gait == :shuffle) == are_tiny(prints)
 
   // A scrambling toy has been left alone for a while, and isn't just running down: one of its feet
   // has lately reached further than it did the time before.
@@ -149,11 +162,9 @@ pub fn read_gait(prints: [Print], touched_at: Size) -> Reading {
       and any i in prints.size - 10..prints.size { prints[i].stride > prints[i - 2].stride }
   }
 
-  // A pattern of full strides is never missed.
+  // A pattern with a full stride in it is never missed.
   claim every period in 1..=8 {
-    if is_pattern(period, prints) and prints[prints.size - 1].stride >= 80 {
-      result.period is not none
-    }
+    if is_pattern(period, prints) and not are_tiny(prints) { result.period is not none }
   }
 
   // So even steps are a waddle, and steps that repeat in pairs over 3 mm apart are a limp.
@@ -162,8 +173,15 @@ pub fn read_gait(prints: [Print], touched_at: Size) -> Reading {
     result.gait == :limp
   }
 
-  last = prints.last() else return Reading { gait: :settling }
-  if last.stride < shortest_full_stride { return Reading { gait: :shuffle } }
+  if prints.is_empty() { return Reading { gait: :settling } }
+  if latest(prints, 8).all(print => print.stride < shortest_full_stride) {
+    return Reading { gait: :shuffle }
+  }
+
+  proof if repeats_every(2, prints) and changes_at_every_step(prints) {
+    wide_pairs_are_distinct(prints)
+  }
+
   if shortest_period(prints) is some(period) { return Reading { gait: gait_with(period), period } }
   has_had_time = prints.size - touched_at >= steps_to_settle
   is_scrambling = has_had_time and has_lunged(prints) and is_uneven(latest(prints, 12))
