@@ -47,6 +47,26 @@ test "a flick that brings both legs to rest at once ends in a fall, and doesn't 
   expect session.walk.fall == :on_tail
 }
 
+// These flicks leave the toy all but still, just as a foot comes down.
+fn flicked_to_a_standstill() -> Session {
+  setup = Setup { slope: 1, left_weight: 122, right_weight: 243, foot_curve: 36, tail_weight: 297 }
+  var session = Session.nudged(setup)
+  for (ticks, impulse) in [(14, -0.03487), (9, 0.03029), (25, 0.01), (23, -0.035)] {
+    for _ in 0..ticks { session.pass(tick_seconds) }
+    session.flick(impulse)
+  }
+
+  session
+}
+
+test "a toy that can't pay for its landing isn't left frozen in mid-walk" {
+  var session = flicked_to_a_standstill()
+  session.pass(1.0)
+  was = copy session.walk.toy.walker
+  session.pass(1.0)
+  expect not session.is_walking() or session.walk.toy.walker != was
+}
+
 test "the longest way that a knob can be eased takes 640 ticks" {
   var session = Session.nudged(Setup { slope: 80, foot_curve: 180 })
   session.turn(:slope, 0)
