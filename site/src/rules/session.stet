@@ -140,6 +140,11 @@ fn Session.tick(edit self) {
       + slope_work(Walker { ..was, setup: @walk.setup() }, @walk.toy.walker)
   claim @walk.toy.lost >= old @walk.toy.lost
 
+  // A toy that's still walking has made its move, so it never hangs in mid-stride.
+  claim if @is_walking() {
+    @walk.toy.walker.stands_like(Walker { ..was, setup: @walk.setup() }.next())
+  }
+
   claim Walk.tick.calls.size == 1 and @ticks == old @ticks + 1
   claim every knob: Knob {
     @ticks_to_go(knob) == max((old self).ticks_to_go(knob) - 1, 0)
