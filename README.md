@@ -83,17 +83,17 @@ The equations propose each move, and the toy's account decides (toy.stet, walk.s
   until it doesn't, or refused.
 - Proved: no tick gets past that check. To the microjoule, the toy's energy is what the hand and the
   slope gave, less its losses, which are never negative.
-- Proved: until the toy falls, a move that's paid for is made in full. One is refused only if it
-  would be too rich even at a standstill.
+- Proved: until the walk ends, a move that's paid for is made in full. One is refused only if it
+  would be too rich even at a standstill. The toy has then stalled and its walk is over, so it never
+  hangs in mid-stride. It takes several well-aimed flicks to bring that about.
 - Proved: the hand is credited with just the energy that a flick or an adjustment adds. As time
   passes, all that the hand does is move each knob toward its slider, by at most a notch a tick,
-  with the legs' angles and speeds left alone. Unless the toy falls, a knob arrives within 640 ticks
+  with the legs' angles and speeds left alone. Unless the walk ends, a knob arrives within 640 ticks
   of its last turn. Once they all have, time brings nothing from the hand.
 - Only tested: the formula for the energy, against a separate model made of point masses; that a
   notch costs the hand under 5 mJ in the first waddle; and that the ticks keep time with the clock.
 - Only tested, in random play: that the equations keep energy by themselves, apart from rounding. So
-  the check trims at most 0.1 mJ, or ten times what rounding added, and refuses no move. That
-  matters, since a refused move would be proposed again, and leave the toy frozen.
+  the check trims at most 0.1 mJ, or ten times what rounding added, and refuses no move.
 
 ## What's simplified
 

@@ -8,7 +8,7 @@ pub var is_on = false
 var audio: AudioContext? = none
 
 live last_print = play.current.walk.trackway.prints.last()
-live has_fallen = play.current.walk.fall is not none
+live has_fallen = play.current.walk.fall() is not none
 
 pub fn toggle() {
   @is_on = not @is_on

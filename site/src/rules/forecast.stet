@@ -14,7 +14,7 @@ pub data Outcome { key slope: Slope, gait: Gait? = none, strides: List<Int> = []
 // The walk that a nudge gives, with hands off, if it lasts.
 fn trial(setup: Setup) -> Walk? {
   claim if result is some(walk) {
-    walk.trackway.prints.size == 60 and walk.fall is none and walk.setup() == setup
+    walk.trackway.prints.size == 60 and walk.ending is none and walk.setup() == setup
   }
 
   claim if result is none { last Walk.take_step returned false }

@@ -25,7 +25,7 @@ pub fn watch_tick(edit session: Session) -> Tick {
     after: session.walk.toy.walker,
     new_prints: session.walk.trackway.prints[count..].list(),
     from_hand: session.walk.toy.from_hand - was.from_hand,
-    has_fallen: not session.is_walking(),
+    has_fallen: session.walk.fall() is not none,
   }
 }
 

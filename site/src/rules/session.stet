@@ -60,7 +60,7 @@ pub fn Session.nudged(setup: Setup) -> Session {
   Session { wanted: setup, walk: nudge.nudged(setup), has_started: true }
 }
 
-pub fn Session.is_walking(self) -> Bool { @has_started and @walk.fall is none }
+pub fn Session.is_walking(self) -> Bool { @has_started and @walk.ending is none }
 
 pub fn Session.turn(edit self, knob: Knob, value: Int) {
   claim @walk.trackway == old @walk.trackway

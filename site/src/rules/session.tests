@@ -1,4 +1,5 @@
 import ./helpers { watch_tick }
+import ./mechanics
 
 test "the toy stands still until it's nudged, and takes a change at once" {
   var session = Session(Setup {})
@@ -44,11 +45,11 @@ test "a flick that brings both legs to rest at once ends in a fall, and doesn't 
   for _ in 0..12 { session.pass(tick_seconds) }
   session.flick(-0.01)
   session.pass(5.0)
-  expect session.walk.fall == :on_tail
+  expect session.walk.fall() == :on_tail
 }
 
-// These flicks leave the toy all but still, just as a foot comes down.
-fn flicked_to_a_standstill() -> Session {
+test "a toy that can't pay for its landing stalls, and isn't left frozen in mid-walk" {
+  // These flicks leave the toy all but still, just as a foot comes down.
   setup = Setup { slope: 1, left_weight: 122, right_weight: 243, foot_curve: 36, tail_weight: 297 }
   var session = Session.nudged(setup)
   for (ticks, impulse) in [(14, -0.03487), (9, 0.03029), (25, 0.01), (23, -0.035)] {
@@ -56,15 +57,13 @@ fn flicked_to_a_standstill() -> Session {
     session.flick(impulse)
   }
 
-  session
-}
+  session.pass(1.0)
+  expect session.walk.ending == :stalled and not session.is_walking()
 
-test "a toy that can't pay for its landing isn't left frozen in mid-walk" {
-  var session = flicked_to_a_standstill()
-  session.pass(1.0)
-  was = copy session.walk.toy.walker
-  session.pass(1.0)
-  expect not session.is_walking() or session.walk.toy.walker != was
+  // It's standing at rest with its legs apart and both feet down, and there's no dent.
+  motion = session.walk.toy.walker.motion
+  expect motion.angles.stance > 0.01 and motion.angles.body().abs() < 0.001
+  expect motion.rates == mechanics.Pair {} and session.walk.crash_site() is none
 }
 
 test "the longest way that a knob can be eased takes 640 ticks" {

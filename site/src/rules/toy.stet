@@ -23,16 +23,17 @@ pub fn Toy.new(walker: Walker) -> Toy {
   Toy { walker, from_hand: walker.energy().held }
 }
 
-// Makes a move with no hand on the toy. It stays put if the move can't be paid for at any speed.
-pub fn Toy.coast(edit self, proposed: Walker) {
+// Makes a move with no hand on the toy. If the move can't be paid for at any speed, the toy stays
+// put and this returns false.
+pub fn Toy.coast(edit self, proposed: Walker) -> ignorable Bool {
   claim @walker.energy().held <= old @walker.energy().held + slope_work(old @walker, @walker)
   claim @from_slope == old @from_slope + slope_work(old @walker, @walker)
   claim @from_hand == old @from_hand and @lost >= old @lost
-  claim identical(self, old self) or @walker.stands_like(proposed)
+  claim if result { @walker.stands_like(proposed) } else { identical(self, old self) }
 
   // A move that's paid for is made in full, and one that would be at a standstill isn't refused.
-  claim if is_paid_for(old @walker, proposed) { identical(@walker, proposed) }
-  claim if is_paid_for(old @walker, proposed.slowed(0.0)) { @walker.stands_like(proposed) }
+  claim if is_paid_for(old @walker, proposed) { result and identical(@walker, proposed) }
+  claim if is_paid_for(old @walker, proposed.slowed(0.0)) { result }
 
   had = @walker.energy()
   for share in brakes {
@@ -44,9 +45,11 @@ pub fn Toy.coast(edit self, proposed: Walker) {
       @walker = moved
       @from_slope += earned
       @lost += spare
-      return
+      return true
     }
   }
+
+  false
 }
 
 // Makes a move by hand. The hand gives whatever energy that takes, and soaks up any that's left.

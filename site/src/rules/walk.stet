@@ -6,10 +6,14 @@ import ./toy { Toy, hand_work, is_paid_for, slope_work }
 import ./trackway { Trackway }
 import ./walker { Fall, Walker, foot_comes_down }
 
+// A toy stalls if it's so nearly at rest that it can't pay for its next move. That has been seen
+// only as a foot comes down, which leaves it standing on both.
+pub type Ending = fell(Fall) | stalled
+
 pub type Walk {
   pub readonly toy: Toy,
   pub readonly trackway: Trackway = Trackway(),
-  pub readonly fall: Fall? = none,
+  pub readonly ending: Ending? = none,
   // How many prints there were when a hand last touched the toy or its ramp.
   pub readonly touched_at: Size = 0,
 }
@@ -27,10 +31,14 @@ pub fn Walk.setup(self) -> Setup { @toy.walker.setup }
 
 // The clay is smooth, and all of the toy's energy is from the hand that stood it there.
 pub spec fn Walk.is_fresh(self) -> Bool {
-  @trackway.prints.is_empty() and @fall is none and @toy.from_slope == 0 and @toy.lost == 0
+  @trackway.prints.is_empty() and @ending is none and @toy.from_slope == 0 and @toy.lost == 0
 }
 
-pub fn Walk.crash_site(self) -> F64? { @toy.walker.crash_site(try @fall) }
+pub fn Walk.fall(self) -> Fall? {
+  if @ending is some(:fell(fall)) { fall } else { none }
+}
+
+pub fn Walk.crash_site(self) -> F64? { @toy.walker.crash_site(try @fall()) }
 
 pub fn Walk.tick(edit self) {
   // A landing puts the weight on the other leg. That adds one print, and nothing else does.
@@ -55,32 +63,40 @@ pub fn Walk.tick(edit self) {
   claim @toy.from_slope == old @toy.from_slope + slope_work(was, @toy.walker)
   claim @touched_at == old @touched_at
 
-  // Until it falls, it makes each move that the equations give, if the slope has paid for that.
-  claim if old @fall is none { @fall == @toy.walker.fall() } else { identical(self, old self) }
-  claim if old @fall is none and is_paid_for(was, was.next().slowed(0.0)) {
-    @toy.walker.stands_like(was.next())
+  // Until its walk ends, it makes each move that the equations give. It stalls only at one that the
+  // slope hasn't paid for.
+  claim if old @ending is not none {
+    identical(self, old self)
+  } else if @ending == :stalled {
+    @toy.walker.stands_like(was) and not is_paid_for(was, was.next().slowed(0.0))
+  } else {
+    @toy.walker.stands_like(was.next()) and @fall() == @toy.walker.fall()
   }
 
-  claim if @fall is none and is_paid_for(was, was.next()) { identical(@toy.walker, was.next()) }
+  claim if @ending is none and is_paid_for(was, was.next()) { identical(@toy.walker, was.next()) }
 
-  if @fall is not none { return }
+  if @ending is not none { return }
   stood_on = @toy.walker.stance
-  @toy.coast(@toy.walker.next())
+  has_moved = @toy.coast(@toy.walker.next())
   if @toy.walker.stance != stood_on { @trackway.stamp(@toy.walker.stance, @toy.walker.foot) }
-  @fall = @toy.walker.fall()
+  if not has_moved {
+    @ending = :stalled
+  } else if @toy.walker.fall() is some(fall) {
+    @ending = :fell(fall)
+  }
 
-  // The clay soaks up whatever speed the toy falls with.
-  if @fall is not none { @toy.coast(@toy.walker.slowed(0.0)) }
+  // The clay soaks up whatever speed the toy ends with.
+  if @ending is not none { @toy.coast(@toy.walker.slowed(0.0)) }
 }
 
 pub fn Walk.flick(edit self, impulse: F64) {
   claim @trackway == old @trackway and @toy.from_slope == old @toy.from_slope
   spec was = old @toy.walker
   claim @toy.from_hand == old @toy.from_hand + hand_work(was, @toy.walker)
-  claim identical(@toy.walker, if old @fall is none { was.flicked(impulse) } else { was })
-  claim if old @fall is none { @touched_at == @trackway.prints.size }
+  claim identical(@toy.walker, if old @ending is none { was.flicked(impulse) } else { was })
+  claim if old @ending is none { @touched_at == @trackway.prints.size }
 
-  if @fall is not none { return }
+  if @ending is not none { return }
   @toy.handle(@toy.walker.flicked(impulse))
   @touched_at = @trackway.prints.size
 }
@@ -98,13 +114,13 @@ pub fn Walk.adjust(edit self, setup: Setup) {
   @touched_at = @trackway.prints.size
 }
 
-// Goes on to the next landing, and returns false if there's a tumble first.
+// Goes on to the next landing, and returns false if the walk ends first.
 pub fn Walk.take_step(edit self) -> Bool {
   claim if result {
-    @trackway.prints.size == old @trackway.prints.size + 1 and @fall is none
+    @trackway.prints.size == old @trackway.prints.size + 1 and @ending is none
   }
 
-  claim result or @fall is not none or @trackway.prints.size == old @trackway.prints.size
+  claim result or @ending is not none or @trackway.prints.size == old @trackway.prints.size
   claim @setup() == old @setup() and @toy.from_hand == old @toy.from_hand
 
   count = @trackway.prints.size
@@ -112,7 +128,7 @@ pub fn Walk.take_step(edit self) -> Bool {
   // A toy that has teetered on one foot for ten seconds isn't walking.
   for _ in 0..10 * walker.ticks_a_second {
     @tick()
-    if @fall is not none { return false }
+    if @ending is not none { return false }
     if @trackway.prints.size > count { return true }
   }
 

@@ -28,7 +28,7 @@ test "on a level ramp its strides dwindle until it falls, and then nothing more 
   while walk.take_step() { expect walk.trackway.prints.size < 300 }
   strides = walk.trackway.prints.map(print => print.stride)
   expect strides == strides.sorted().reversed()
-  expect walk.fall is not none and walk.toy.walker.motion.rates == Pair {}
+  expect walk.fall() is not none and walk.toy.walker.motion.rates == Pair {}
   fallen = copy walk
   walk.flick(0.05)
   walk.tick()

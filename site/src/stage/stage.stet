@@ -35,7 +35,7 @@ pub view Stage() {
         transform="translate({center_x} {center_y}) rotate({@walker.setup.slope_degrees()})"
       >
         <Ramp travel={@travel}/>
-        <Skeleton walker={@walker} has_fallen={play.current.walk.fall is not none}/>
+        <Skeleton walker={@walker} has_fallen={play.current.walk.fall() is not none}/>
         if not play.current.has_started { <Hints/> }
       </g>
     </svg>

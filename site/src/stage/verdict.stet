@@ -6,9 +6,10 @@ import ../words
 
 fn title() -> Text {
   if not play.current.has_started { return "Give it a nudge" }
-  match play.current.walk.fall {
-    some(:on_nose) => "Nosedive!"
-    some(:on_tail) => "Sat on its tail!"
+  match play.current.walk.ending {
+    some(:fell(:on_nose)) => "Nosedive!"
+    some(:fell(:on_tail)) => "Sat on its tail!"
+    some(:stalled) => "Stalled!"
     none => words.gait_name(play.reading.gait)
   }
 }
@@ -16,9 +17,10 @@ fn title() -> Text {
 fn detail() -> Text {
   if not play.current.has_started { return "After that, it's all gravity." }
   steps = play.print_count.with_noun("step", "steps")
-  match play.current.walk.fall {
-    some(:on_nose) => "After {steps}, its free leg wasn't there to catch it."
-    some(:on_tail) => "After {steps}, it was too slow to get over its foot."
+  match play.current.walk.ending {
+    some(:fell(:on_nose)) => "After {steps}, its free leg wasn't there to catch it."
+    some(:fell(:on_tail)) => "After {steps}, it was too slow to get over its foot."
+    some(:stalled) => "After {steps}, it came to a dead stop."
     none => gait_detail()
   }
 }
