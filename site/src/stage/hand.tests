@@ -100,3 +100,19 @@ test "an outline marks where a part is heading, until it gets there" {
   wait(1s)
   expect tab.count(css(".stage .target")) == 0
 }
+
+test "the tail can be flicked down with only a keyboard" {
+  tab = open_toy()
+  tab.click("Slow")
+  var pitches = List<F64>()
+  for key in ["p", "d"] {
+    tab.press("n")
+    tab.press("p")
+    wait(500ms)
+    tab.press(key)
+    wait(500ms)
+    pitches.push(numbers_in(attribute(tab, "#body", "transform"))[0])
+  }
+
+  expect tab.is_visible("Pause") and pitches[1] + 0.1 < pitches[0]
+}
