@@ -116,3 +116,28 @@ test "the tail can be flicked down with only a keyboard" {
 
   expect tab.is_visible("Pause") and pitches[1] + 0.1 < pitches[0]
 }
+
+test "the lightest and the hardest pull, up or down, each have a key that does the same" {
+  set_time_limit(120s)
+  tab = open_toy()
+  tab.click("Slow")
+  for (down, key) in [(30.0, "f"), (200.0, "shift+f"), (-30.0, "d"), (-200.0, "shift+d")] {
+    var pitches = List<F64>()
+    for uses_key in [false, true] {
+      tab.press("n")
+      tab.press("p")
+      wait(500ms)
+      if uses_key {
+        tab.press(key)
+      } else {
+        pull(tab, ".tail-tip", 0.0, down)
+        tab.pointer_up()
+      }
+
+      wait(500ms)
+      pitches.push(numbers_in(attribute(tab, "#body", "transform"))[0])
+    }
+
+    expect pitches[0] == pitches[1]
+  }
+}
