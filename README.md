@@ -6,7 +6,8 @@ on its legs and its ramp.
 
 - **Nudge it** (N), then drag the weights, the feet, the tail's bead or the ramp's handle. The
   sliders do the same. A walking toy is eased to each new setting, which a dashed outline marks.
-- **Flick its tail** (F), or pull the tail and let go for a harder flick. Escape calls that off.
+- **Flick its tail** up (F) or down (D), with Shift for a hard flick. Or pull the tail and let go,
+  which Escape calls off.
 - **Read the trackway,** which you can wind back to the first print. P pauses. With the sound on,
   each gait has a tune.
 - **Follow the map** under the Tilt slider, which shows what these legs would do at every tilt.

@@ -3,8 +3,9 @@ import ./rules/gait { read_gait }
 import ./rules/session { Session }
 import ./rules/setup { Knob, Setup }
 
-// A steady walker can usually recover from this impulse.
+// A steady walker can usually recover from the light impulse. The hard one is a full pull's.
 pub const light_flick = 0.01
+pub const hard_flick = 0.035
 
 pub table Pace | label: Str | rate: F64 {
   slow         | "Slow"     | 0.25

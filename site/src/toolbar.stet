@@ -4,11 +4,14 @@ import widgets/shortcuts { Command }
 import ./clatter
 import ./play { Pace }
 
-type Button = nudge | flick | pause
+type Button = nudge | flick(impulse: F64) | pause
 
 const commands: List<Command<Button>> = [
   Command { id: :nudge, label: "Nudge", keys: "n" },
-  Command { id: :flick, label: "Flick the tail", keys: "f" },
+  Command { id: :flick(play.light_flick), label: "Flick the tail", keys: "f" },
+  Command { id: :flick(play.hard_flick), label: "Flick it hard", keys: "shift+f" },
+  Command { id: :flick(-play.light_flick), label: "Flick it down", keys: "d" },
+  Command { id: :flick(-play.hard_flick), label: "Flick it down hard", keys: "shift+d" },
   Command { id: :pause, label: "Pause", keys: "p" },
 ]
 
@@ -19,7 +22,7 @@ pub fn hear_key(event: KeyEvent) {
   button = @listener.press(event, commands) else return
   match button {
     :nudge => play.nudge()
-    :flick => play.flick(play.light_flick)
+    :flick(impulse) => play.flick(impulse)
     :pause => play.toggle_pause()
   }
 }
@@ -47,6 +50,7 @@ pub view Toolbar() {
       if play.is_paused { "Resume" } else { "Pause" }
       <kbd aria-hidden="true">"P"</kbd>
     </button>
+    <p class="note keys"><kbd>"D"</kbd> " flicks down, " <kbd>"Shift"</kbd> " harder"</p>
     <button
       class="icon end"
       aria-label="Sound"

@@ -3,9 +3,8 @@ import ../play
 import ../rules/setup { Knob }
 import ../rules/vector { Vector }
 
-// The tail can be bent this far, and then lets go with this impulse.
+// The tail can be bent this far.
 pub const longest_pull = 150.0
-const hardest_flick = 0.035
 
 pub type Part = knob(Knob) | tail
 
@@ -58,7 +57,7 @@ fn notches(knob: Knob, moved: Vector) -> F64 {
 pub fn let_go(event: PointerEvent) {
   if @hold?.pointer != event.id { return }
   if @held_part == :tail {
-    strength = max(@tail_pull.abs() * hardest_flick, play.light_flick)
+    strength = max(@tail_pull.abs() * play.hard_flick, play.light_flick)
     play.flick(if @tail_pull < -0.1 { -strength } else { strength })
   }
 
