@@ -55,6 +55,7 @@ pub fn target_of(knob: Knob) -> Int? {
 
 pub fn turn(knob: Knob, value: Int) {
   claim @current.walk.trackway == old @current.walk.trackway
+  claim @current.wanted.get(knob) == value.clamp(knob.least, knob.most)
 
   @current.turn(knob, value)
 }

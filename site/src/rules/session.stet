@@ -65,6 +65,12 @@ pub fn Session.is_walking(self) -> Bool { @has_started and @walk.ending is none 
 pub fn Session.turn(edit self, knob: Knob, value: Int) {
   claim @walk.trackway == old @walk.trackway
   claim @wanted.get(knob) == value.clamp(knob.least, knob.most)
+  claim every other: Knob {
+    other == knob or @wanted.get(other) == old @wanted.get(other)
+  }
+
+  // It never sets a toy going, or brings one back once its walk has ended.
+  claim @has_started == old @has_started and @is_walking() == old @is_walking()
 
   // Turning a knob gives a walking toy nothing at once, and doesn't hold up the other knobs.
   claim if old @is_walking() { identical(@walk, old @walk) }
@@ -105,7 +111,7 @@ pub fn Session.pass(edit self, seconds: F64) {
       and is_eased(held.walker.setup, moved.setup, old @wanted)
   }
 
-  // Every tick that's due is taken, and brings each knob a tick nearer to arriving.
+  // If any tick is due, at least one is taken. Each brings every knob a tick nearer to arriving.
   claim if old @is_walking() and old @seconds_owed + seconds >= tick_seconds { @ticks > old @ticks }
   claim not (@is_walking() and @seconds_owed >= tick_seconds)
   claim @wanted == old @wanted

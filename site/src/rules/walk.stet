@@ -102,7 +102,7 @@ pub fn Walk.flick(edit self, impulse: F64) {
 }
 
 pub fn Walk.adjust(edit self, setup: Setup) {
-  claim @setup() == setup
+  claim @setup() == setup and @ending == old @ending
   claim @trackway == old @trackway and @toy.from_slope == old @toy.from_slope
   spec was = old @toy.walker
   claim @toy.from_hand == old @toy.from_hand + hand_work(was, @toy.walker)

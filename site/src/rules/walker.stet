@@ -94,7 +94,9 @@ fn Walker.landing(self, touching: Motion) -> Walker {
   mirrored = Motion { ..touching, angles: Pair { stance: lean, swing: -lean } }
 
   // The hip is midway between the feet.
-  stride = (2000.0 * @machine().hip(mirrored.angles).x).round().to_int_clamped(1, 2000)
+  stride = (2000.0 * @machine().hip(mirrored.angles).x).round().to_int()
+    else panic("the stride isn't a number")
+  if stride <= 0 { panic("a foot landed that wasn't ahead") }
   Walker {
     setup: @setup,
     stance: @stance.other(),
