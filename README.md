@@ -23,13 +23,24 @@ It's written in Stet, whose pages are experimental, and has been tried only in C
 
 - **Is a trip a landing?** A foot that never gets clear after the legs cross, or that comes down
   behind as the toy rocks back, takes no weight and leaves no print. Counting those would take new
-  physics, and prints that go uphill.
+  physics, and prints that go uphill. Nine in ten falls with hands off have a foot over 50 mm deep.
+- **Should the map's buttons be able to topple the toy?** They ease the ramp under the walking toy,
+  while the map shows a fresh nudge. All four work on the first skeleton. Over 120 random ones, going
+  from the waddle's tilt to another gait's ended in a fall about half the time, mostly from a gentle
+  ramp. Easing eight times as slowly cuts that to one in fourteen, but can take 40 seconds. A fresh
+  nudge would always work, but wipes the trackway.
+- **Should an early tumble be called a scramble?** That name waits for 24 untouched steps, so about
+  four falls in five go straight from "Finding its feet". The prints show the scramble either way.
+- **How long must a gait last to be cast?** Eight prints lets in a jig that's slowly fading to a
+  limp, or a limp to a waddle, in about one walk in eighty. The cabinet never replaces a cast.
+- **Should a reload keep the sliders and the trackway?** Only the casts are kept.
 
 ## Its rules
 
 They're in site/src/rules. A tick is 1/120 of a second. The proofs cover calls that return, so it's
 only tested that nothing panics. No proof covers what's drawn, or which values a view passes to a
-rule, so page tests read back the prints, the captions, the charts and the figures.
+rule, so page tests read back the prints, the captions, the charts and the figures. The
+stall's caption is the exception, since no page test can aim the flicks for it.
 
 "Random play" below is random skeletons on random ramps, with their knobs turned and their tails
 flicked at random, watched at every tick (rules/helpers.tests).
@@ -59,8 +70,8 @@ it's 3 to 8 (gait.stet, cast.stet, forecast.stet).
 
 - Proved: those three names are given only to strides that repeat, and a limp's are long and short
   by turns. The period goes with the name, and is the shortest pattern's.
-- Proved: it's a shuffle just when the last eight strides are all under 80 mm. Otherwise even steps are always a
-  waddle, and steps that repeat in pairs more than 3 mm apart are always a limp.
+- Proved: it's a shuffle just when the last eight strides are all under 80 mm. Otherwise even
+  steps are always a waddle, and steps that repeat in pairs more than 3 mm apart are always a limp.
 - Proved: a scramble is named only 24 or more steps after the last touch, and never while each
   foot's strides are just dwindling.
 - Only tested: that two odd strides don't turn a steady walk into a jig, and that a jig which
@@ -71,9 +82,9 @@ it's 3 to 8 (gait.stet, cast.stet, forecast.stet).
 - Proved: the map's gait is named by the same rule, from the prints of a 60-step trial with hands
   off, and its strides are the last twelve. The tilt that's chosen for a gait is one where the map
   has it, and there's one whenever the map has it anywhere.
-- Only tested: how uneven a scramble has to be;
-  that a trial is the walk that a nudge on the page gives; that the chosen tilt is in the middle of
-  the widest band; and that the cabinet keeps one cast of each gait, even with two tabs open.
+- Only tested: how uneven a scramble has to be; that a trial is the walk that a nudge on the page
+  gives, so the map is blank only where that ends early; that the chosen tilt is in the middle of the
+  widest band; and that the cabinet keeps one cast of each gait, even with two tabs open.
 - Checked as it's loaded: that a saved cast's numbers are in range. Its name is taken on trust.
 
 ### The dinosaur gains energy only from the slope or your hand
@@ -86,7 +97,7 @@ The equations propose each move, and the toy's account decides (toy.stet, walk.s
   slope gave, less its losses, which are never negative.
 - Proved: until the walk ends, a move that's paid for is made in full. One is refused only if it
   would be too rich even at a standstill. The toy has then stalled and its walk is over, so it never
-  hangs in mid-stride. It takes several well-aimed flicks to bring that about.
+  hangs in mid-stride.
 - Proved: the hand is credited with just the energy that a flick or an adjustment adds. As time
   passes, all that the hand does is move each knob toward its slider, by at most a notch a tick,
   with the legs' angles and speeds left alone. Unless the walk ends, a knob arrives within 640 ticks
@@ -94,7 +105,8 @@ The equations propose each move, and the toy's account decides (toy.stet, walk.s
 - Only tested: the formula for the energy, against a separate model made of point masses; that a
   notch costs the hand under 5 mJ in the first waddle; and that the ticks keep time with the clock.
 - Only tested, in random play: that the equations keep energy by themselves, apart from rounding. So
-  the check trims at most 0.1 mJ, or ten times what rounding added, and refuses no move.
+  the check trims at most 0.1 mJ, or ten times what rounding added, and refuses no move. The
+  only stalls that have been found take four or more well-aimed flicks.
 
 ## What's simplified
 
