@@ -1,4 +1,4 @@
-import test_tabs { BrowserTab, css, open_tab }
+import test_tabs { BrowserTab, becomes_true, css, open_tab }
 
 // A walk is the same at any frame rate, so the tests use a low one.
 pub fn open_toy() -> BrowserTab {
@@ -9,6 +9,15 @@ pub fn open_toy() -> BrowserTab {
 
 pub fn verdict(tab: BrowserTab) -> Text { tab.texts(css(".verdict h2"))[0] }
 pub fn verdict_detail(tab: BrowserTab) -> Text { tab.texts(css(".verdict p"))[0] }
+
+pub fn print_count(tab: BrowserTab) -> Int {
+  tab.texts(css(".tally"))[0].cut(' ').0.to_int() else panic("the tally has no count")
+}
+
+// At the normal speed, a frame is too short for two prints.
+pub fn wait_for_print(tab: BrowserTab, number: Int) {
+  expect becomes_true(60s, () => print_count(tab) >= number) and print_count(tab) == number
+}
 
 pub fn attribute(tab: BrowserTab, selector: Str, name: Str) -> Text {
   tab.attribute(css(selector), name) else panic("the attribute is missing")

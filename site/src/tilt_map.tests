@@ -1,7 +1,11 @@
 import test_tabs { becomes_true, css, wait }
-import ./helpers { attribute, numbers_in, open_toy, verdict, verdict_detail }
+import ./helpers {
+  attribute, numbers_in, open_toy, print_count, verdict, verdict_detail, wait_for_print,
+}
 
 with test_tabs
+
+const notice = "It wouldn't have got there from this walk, so it starts again from the top."
 
 test "the map shows the stride that the toy takes, under the marker for its tilt" {
   tab = open_toy()
@@ -36,6 +40,23 @@ test "the tilt that's offered for a jig gives one" {
   expect tab.value("Tilt") == "69"
   expect becomes_true(15s, () => verdict(tab) == "Jig")
   expect verdict_detail(tab) == "A dance that repeats every 4 steps."
+}
+
+test "a button that would topple the toy starts it again from the top, and says so" {
+  set_time_limit(120s)
+  tab = open_toy()
+  tab.type("Left leg's weight", "220")
+  wait(1s)
+  tab.click("Tilt for a waddle")
+  expect tab.value("Tilt") == "13"
+  tab.click("Nudge")
+  wait(12s)
+  tab.click("Tilt for a limp")
+  expect tab.is_visible(notice) and print_count(tab) == 0
+  expect numbers_in(attribute(tab, "#tilt", "transform")).last() == 4.6
+  wait_for_print(tab, 60)
+  expect verdict(tab) == "Limp"
+  expect verdict_detail(tab) == "A long step of 330 mm, then a short one of 325 mm."
 }
 
 test "a skeleton that can't walk at all gets advice in place of a map" {
