@@ -1,7 +1,7 @@
 // The toy that's on the page, and the clock that drives it.
-import ./rules/gait { read_gait }
+import ./rules/gait { Gait, read_gait }
 import ./rules/session { Session }
-import ./rules/setup { Knob, Setup }
+import ./rules/setup { Knob, Setup, Slope }
 
 // A steady walker can usually recover from the light impulse. The hard one is a full pull's.
 pub const light_flick = 0.01
@@ -59,6 +59,8 @@ pub fn turn(knob: Knob, value: Int) {
 
   @current.turn(knob, value)
 }
+
+pub fn tilt_for(gait: Gait, slope: Slope) { _ = @current.tilt_for(gait, slope) }
 
 pub fn reset_knobs() {
   for knob in Knob.all { turn(knob, Setup {}.get(knob)) }

@@ -90,7 +90,7 @@ view Shortcut(gait: Gait) {
     data-gait={gait.name}
     aria-label="Tilt for a {gait.name}"
     disabled={@slope is none}
-    on.click={if @slope is some(slope) { play.turn(:slope, slope) }}
+    on.click={if @slope is some(slope) { play.tilt_for(gait, slope) }}
   >
     {words.gait_name(gait)}
   </button>

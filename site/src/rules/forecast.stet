@@ -11,6 +11,27 @@ pub const trial_steps = 60
 // `gait` is none if the toy doesn't last the trial. `strides` are its last few, without repeats.
 pub data Outcome { key slope: Slope, gait: Gait? = none, strides: List<Int> = [] }
 
+// The walk after this many more steps with hands off, if it lasts.
+fn walked_on(take walk: Walk, steps: Size) -> Walk? {
+  claim if result is some(later) {
+    later.trackway.prints.size == old walk.trackway.prints.size + steps
+      and later.touched_at == old walk.touched_at
+      and later.setup() == old walk.setup()
+      and (steps == 0 or later.ending is none)
+  }
+
+  for _ in 0..steps {
+    if not walk.take_step() { return none }
+  }
+
+  walk
+}
+
+pub fn gait_after(walk: Walk, steps: Size) -> Gait? {
+  later = try walked_on(walk, steps)
+  read_gait(later.trackway.prints, later.touched_at).gait
+}
+
 // The walk that a nudge gives, with hands off, if it lasts.
 fn trial(setup: Setup) -> Walk? {
   claim if result is some(walk) {
@@ -20,16 +41,11 @@ fn trial(setup: Setup) -> Walk? {
   claim if result is none { last Walk.take_step returned false }
   claim never uses Toy.handle
 
-  var walk = nudge.nudged(setup)
-  for _ in 0..trial_steps {
-    if not walk.take_step() { return none }
-  }
-
-  walk
+  walked_on(nudge.nudged(setup), trial_steps)
 }
 
 pub fn try_out(setup: Setup) -> Outcome {
-  claim result.slope == setup.slope
+  claim result.slope == setup.slope and result.gait == gait_after(nudge.nudged(setup), 60)
   claim if trial(setup) is some(walk) {
     result.gait is some(gait)
       and gait.fits(walk.trackway.prints)

@@ -39,9 +39,8 @@ pub table Player | turns: Int | flicks: Int {
 
 // Nudges a random toy, and plays with it for twenty seconds or until it falls.
 pub fn play_at_random(player: Player, seed: u64) -> List<Tick> {
-  var dice = random.new(seed), setup = Setup {}
-  for knob in Knob.all { setup.set(knob, position_of(knob, dice.float())) }
-  var session = Session.nudged(setup), ticks = List<Tick>()
+  var dice = random.new(seed)
+  var session = Session.nudged(random_setup(edit dice)), ticks = List<Tick>()
   while session.is_walking() and ticks.size < 20 * ticks_a_second {
     if dice.below(1000) < player.turns {
       knob = Knob.all[dice.below(Knob.all.size)]
@@ -54,6 +53,12 @@ pub fn play_at_random(player: Player, seed: u64) -> List<Tick> {
   }
 
   ticks
+}
+
+pub fn random_setup(edit dice: random.Rng) -> Setup {
+  var setup = Setup {}
+  for knob in Knob.all { setup.set(knob, position_of(knob, dice.float())) }
+  setup
 }
 
 // This overshoots, so that a knob is often at one of its ends.

@@ -1,6 +1,8 @@
 // A person's time with the toy: what they've asked for, and the walk that's under way.
+import ./forecast { gait_after, trial_steps, try_out }
+import ./gait { Gait }
 import ./nudge
-import ./setup { Knob, Setup }
+import ./setup { Knob, Setup, Slope }
 import ./toy { Toy, hand_work, slope_work }
 import ./walk { Walk }
 import ./walker { Walker, tick_seconds }
@@ -87,6 +89,25 @@ pub fn Session.turn(edit self, knob: Knob, value: Int) {
   }
 }
 
+// Sets a tilt at which the map has this gait. Returns true if the toy has to start again for it.
+pub fn Session.tilt_for(edit self, gait: Gait, slope: Slope) -> Bool {
+  claim @wanted == Setup { ..old @wanted, slope } and @is_walking() == old @is_walking()
+  claim if @is_walking() and try_out(@wanted) returns mapped and @gait_ahead() returns coming {
+    mapped.gait != gait or coming == gait
+  }
+
+  // It starts again only if easing wouldn't have given the gait. Otherwise its trackway is kept.
+  spec eased = Session { ..old self, wanted: Setup { ..old @wanted, slope } }
+  claim if result {
+    eased.is_walking() and eased.gait_ahead() != gait and @walk.is_fresh()
+  } else {
+    @walk.trackway == old @walk.trackway and (not @is_walking() or identical(self, eased))
+  }
+
+  @turn(:slope, slope)
+  false
+}
+
 pub fn Session.flick(edit self, impulse: F64) {
   claim @walk.trackway == old @walk.trackway
   spec was = old @walk.toy.walker
@@ -124,6 +145,22 @@ pub fn Session.pass(edit self, seconds: F64) {
     @seconds_owed -= tick_seconds
     @tick()
   }
+}
+
+// The gait that a walking toy will have at the 60th print after every knob has arrived, with hands
+// off, if it lasts. A copy is walked there in private.
+fn Session.gait_ahead(self) -> Gait? {
+  proved require @is_walking()
+  claim if @walk.setup() == @wanted { result == gait_after(@walk, 60) }
+
+  var ahead = copy self, count = @walk.trackway.prints.size
+  while ahead.is_walking() and ahead.walk.setup() != @wanted {
+    count = ahead.walk.trackway.prints.size
+    ahead.tick()
+  }
+
+  // A tick moves the knobs before the toy, so the last one's print comes after they've arrived.
+  gait_after(ahead.walk, count + trial_steps - ahead.walk.trackway.prints.size)
 }
 
 fn Session.tick(edit self) {
