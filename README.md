@@ -11,6 +11,7 @@ on its legs and its ramp.
 - **Read the trackway,** which you can wind back to the first print. P pauses. With the sound on,
   each gait has a tune.
 - **Follow the map** under the Tilt slider, which shows what these legs would do at every tilt.
+  Its buttons give the gait that they name.
 - **Collect a cast** of each of the five gaits. Your browser keeps the first of each.
 
 It's written in Stet, whose pages are experimental, and has been tried only in Chromium.
@@ -24,11 +25,6 @@ It's written in Stet, whose pages are experimental, and has been tried only in C
 - **Is a trip a landing?** A foot that never gets clear after the legs cross, or that comes down
   behind as the toy rocks back, takes no weight and leaves no print. Counting those would take new
   physics, and prints that go uphill. Nine in ten falls with hands off have a foot over 50 mm deep.
-- **Should the map's buttons be able to topple the toy?** They ease the ramp under the walking toy,
-  while the map shows a fresh nudge. All four work on the first skeleton. Over 120 random ones, going
-  from the waddle's tilt to another gait's ended in a fall about half the time, mostly from a gentle
-  ramp. Easing eight times as slowly cuts that to one in fourteen, but can take 40 seconds. A fresh
-  nudge would always work, but wipes the trackway.
 - **Should an early tumble be called a scramble?** That name waits for 24 untouched steps, so about
   four falls in five go straight from "Finding its feet". The prints show the scramble either way.
 - **How long must a gait last to be cast?** Eight prints lets in a jig that's slowly fading to a
@@ -108,6 +104,20 @@ The equations propose each move, and the toy's account decides (toy.stet, walk.s
   the check trims at most 0.1 mJ, or ten times what rounding added, and refuses no move. The
   only stalls that have been found take four or more well-aimed flicks.
 
+### A button on the map gives its gait
+
+With hands off, the caption names the gait at the 60th print after every knob has arrived, or after
+the press if they're all there already. If easing the walking toy gives that, it's eased and keeps
+its trackway. If not, it's nudged from the top at the new tilt, with a notice. A paused toy counts
+as walking, and only that nudge ends its pause. If the toy isn't walking, a button only sets the
+tilt (session.stet, forecast.stet).
+
+- Proved: if the map's trial has a gait at a tilt, a walking toy that's given that tilt by a button
+  is foreseen to have that gait. It starts again only if easing was foreseen not to give it.
+  Otherwise its trackway is kept. A toy that isn't walking is never set going.
+- Only tested, on random walks: that what's foreseen, by walking a copy in private, is what then
+  comes as time passes.
+
 ## What's simplified
 
 The model is flat, and its ramp has no end. Each leg is a straight rod that never slips or bounces,
@@ -119,7 +129,8 @@ The bending knee, the jaw and the tail's quiver are only drawn. It's tested in r
 knee bends enough to keep the free foot out of the clay, even in a fall.
 
 The nudge is a practiced one, which tries up to 32 pushes in private and gives the best. A toy
-that's eased to a tilt may settle into another gait than the map shows for a nudge there, or fall.
+that's eased to a tilt by the slider or the ramp's handle may settle into another gait than the map
+shows for a nudge there, or fall.
 
 ## Stet's parts
 

@@ -1,4 +1,5 @@
 // The toy that's on the page, and the clock that drives it.
+import widgets/toasts
 import ./rules/gait { Gait, read_gait }
 import ./rules/session { Session }
 import ./rules/setup { Knob, Setup, Slope }
@@ -27,6 +28,10 @@ pub fn nudge() { set_off(@current.wanted) }
 
 pub fn set_off(setup: Setup) {
   @current = Session.nudged(setup)
+  note_new_walk()
+}
+
+fn note_new_walk() {
   @walks_begun += 1
   @is_paused = false
 }
@@ -60,7 +65,13 @@ pub fn turn(knob: Knob, value: Int) {
   @current.turn(knob, value)
 }
 
-pub fn tilt_for(gait: Gait, slope: Slope) { _ = @current.tilt_for(gait, slope) }
+pub fn tilt_for(gait: Gait, slope: Slope) {
+  has_restarted = @current.tilt_for(gait, slope)
+  if has_restarted {
+    note_new_walk()
+    toasts.show("It wouldn't have got there from this walk, so it starts again from the top.")
+  }
+}
 
 pub fn reset_knobs() {
   for knob in Knob.all { turn(knob, Setup {}.get(knob)) }

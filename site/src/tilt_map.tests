@@ -1,4 +1,4 @@
-import test_tabs { becomes_true, css, wait }
+import test_tabs { BrowserTab, becomes_true, css, wait }
 import ./helpers {
   attribute, numbers_in, open_toy, print_count, verdict, verdict_detail, wait_for_print,
 }
@@ -6,6 +6,8 @@ import ./helpers {
 with test_tabs
 
 const notice = "It wouldn't have got there from this walk, so it starts again from the top."
+
+fn tilt_drawn(tab: BrowserTab) -> F64? { numbers_in(attribute(tab, "#tilt", "transform")).last() }
 
 test "the map shows the stride that the toy takes, under the marker for its tilt" {
   tab = open_toy()
@@ -42,6 +44,21 @@ test "the tilt that's offered for a jig gives one" {
   expect verdict_detail(tab) == "A dance that repeats every 4 steps."
 }
 
+test "a button eases the ramp and keeps the prints, when that gives its gait" {
+  set_time_limit(120s)
+  tab = open_toy()
+  tab.click("Nudge")
+  wait(12s)
+  earlier = print_count(tab)
+  tab.click("Tilt for a limp")
+  expect tab.value("Tilt") == "64" and tilt_drawn(tab) == 4.4
+  expect not tab.is_visible(notice) and print_count(tab) == earlier > 20
+  expect becomes_true(2s, () => tilt_drawn(tab) == 6.4)
+  wait_for_print(tab, print_count(tab) + 60)
+  expect verdict(tab) == "Limp"
+  expect verdict_detail(tab) == "A long step of 383 mm, then a short one of 353 mm."
+}
+
 test "a button that would topple the toy starts it again from the top, and says so" {
   set_time_limit(120s)
   tab = open_toy()
@@ -53,10 +70,49 @@ test "a button that would topple the toy starts it again from the top, and says 
   wait(12s)
   tab.click("Tilt for a limp")
   expect tab.is_visible(notice) and print_count(tab) == 0
-  expect numbers_in(attribute(tab, "#tilt", "transform")).last() == 4.6
+  expect tilt_drawn(tab) == 4.6
   wait_for_print(tab, 60)
   expect verdict(tab) == "Limp"
   expect verdict_detail(tab) == "A long step of 330 mm, then a short one of 325 mm."
+}
+
+test "a paused toy counts as walking, and stays paused unless it's nudged" {
+  set_time_limit(120s)
+  tab = open_toy()
+  tab.type("Left leg's weight", "220")
+  tab.type("Tilt", "13")
+  tab.click("Nudge")
+  wait(12s)
+  tab.click("Pause")
+  tab.type("Look back", "3")
+  tab.click("Tilt for a waddle")
+  expect tab.is_visible("Resume") and not tab.is_visible(notice) and print_count(tab) > 20
+  tab.click("Tilt for a limp")
+  expect tab.is_visible("Pause") and tab.is_visible(notice) and print_count(tab) == 0
+  wait_for_print(tab, 5)
+  expect tab.count(css(".rhythm circle")) == 5
+}
+
+test "before any nudge, a button only sets the tilt" {
+  tab = open_toy()
+  wait(1s)
+  tab.click("Tilt for a jig")
+  wait(1s)
+  expect tab.value("Tilt") == "69" and tilt_drawn(tab) == 6.9
+  expect verdict(tab) == "Give it a nudge" and not tab.is_visible(notice)
+}
+
+test "the slider can still topple it, and a button then only sets the tilt" {
+  set_time_limit(120s)
+  tab = open_toy()
+  tab.click("Nudge")
+  tab.type("Tilt", "80")
+  expect becomes_true(20s, () => verdict(tab) == "Nosedive!")
+  count = print_count(tab)
+  tab.click("Tilt for a limp")
+  wait(1s)
+  expect tilt_drawn(tab) == 6.4 and print_count(tab) == count > 0
+  expect verdict(tab) == "Nosedive!" and not tab.is_visible(notice)
 }
 
 test "a skeleton that can't walk at all gets advice in place of a map" {

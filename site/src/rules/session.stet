@@ -105,7 +105,9 @@ pub fn Session.tilt_for(edit self, gait: Gait, slope: Slope) -> Bool {
   }
 
   @turn(:slope, slope)
-  false
+  if not @is_walking() or @gait_ahead() == gait { return false }
+  self = Session.nudged(@wanted)
+  true
 }
 
 pub fn Session.flick(edit self, impulse: F64) {

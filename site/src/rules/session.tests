@@ -145,3 +145,20 @@ test "a tilt from the map gives its gait, and starts again only if easing wouldn
   gait = try_out(Setup { ..session.wanted, slope }).gait else return
   if session.is_walking() { _ = expect_to_get(gait, slope, session) }
 }
+
+test "a button gives its jig at any moment of a step, though easing does only at some" {
+  var restarts = 0
+  for moment in 0..8 {
+    var session = Session.nudged(Setup { slope: 29, left_weight: 200 })
+    session.pass(12.0 + 0.13 * F64(moment))
+    if expect_to_get(:jig, 65, session) { restarts += 1 }
+  }
+
+  expect 0 < restarts < 8
+}
+
+test "a button for the tilt that the toy is already at counts from the press" {
+  var session = Session.nudged(Setup { slope: 69 })
+  session.pass(40.0)
+  expect not expect_to_get(:jig, 69, session)
+}
