@@ -1,5 +1,7 @@
+import json
 import test_tabs { BrowserTab, becomes_true, css, wait }
-import ./helpers { attribute, numbers_in, open_toy, verdict }
+import ./helpers { attribute, numbers_in, open_toy, print_count, verdict, wait_for_print }
+import ./rules/cast { Stride }
 
 with test_tabs
 
@@ -25,6 +27,35 @@ test "a lasting limp is cast once, outlives a reload, and can be set up again" {
   tab.click("Set up the limp again")
   expect tab.value("Left leg's weight") == "260"
   expect becomes_true(15s, () => verdict(tab) == "Limp")
+}
+
+fn saved_strides(tab: BrowserTab, gait: Gait) -> List<Stride> {
+  text = tab.stored(:local, "casts") else panic("nothing is saved")
+  cast = json.decode<List<Cast>>(text).first_where(cast => cast.gait == gait)
+    else panic("that gait isn't saved")
+  cast.strides
+}
+
+test "a jig that was found by tilting is walked again, even after a reload" {
+  set_time_limit(120s)
+  tab = open_toy()
+  tab.type("Left leg's weight", "260")
+  tab.click("Nudge")
+  wait(12s)
+  tab.type("Tilt", "59")
+  expect becomes_true(60s, () => tab.is_visible("Set up the jig again"))
+  cast = saved_strides(tab, :jig)
+
+  tab.reload()
+  tab.click("Set up the jig again")
+  expect tab.value("Left leg's weight") == "260" and tab.value("Tilt") == "59"
+  expect print_count(tab) == 0
+  wait_for_print(tab, 10)
+  laid = tab.texts(css(".slab text")).flat_map(text => numbers_in(text))
+  expect laid.size == 10 and cast.size == 8
+  expect any first in 0..=2 {
+    every i in 0..8 { laid[first + i].is_near(F64(cast[i]), 3.0) }
+  }
 }
 
 test "a waddle isn't cast until the hand has left it alone" {
