@@ -2,7 +2,7 @@
 import storage
 import widgets/toasts
 import ./play
-import ./rules/cast { Cast, take_cast }
+import ./rules/cast { Cast, cast_from }
 import ./rules/gait { Gait }
 import ./stage/ramp { print_outline }
 import ./words
@@ -22,15 +22,14 @@ fn cast_of(gait: Gait) -> Cast? { @casts.value.first_where(cast => cast.gait == 
 task collect {
   restart on play.print_count
 
-  walk = play.current.walk
-  found = take_cast(walk.trackway.prints, walk.touched_at, walk.setup()) else return
+  found = cast_from(play.current.walk) else return
   if cast_of(found.gait) is not none { return }
   @casts.change(it => it.push(found))
   toasts.show("A cast of this {found.gait.name} is in your cabinet.", kind: :success)
 }
 
 fn try_again(cast: Cast) {
-  play.set_off(cast.setup)
+  play.retrace(cast)
   Window.scroll_into_view("stage")
 }
 

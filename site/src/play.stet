@@ -1,5 +1,6 @@
 // The toy that's on the page, and the clock that drives it.
 import widgets/toasts
+import ./rules/cast { Cast }
 import ./rules/gait { Gait, read_gait }
 import ./rules/session { Session }
 import ./rules/setup { Knob, Setup, Slope }
@@ -24,10 +25,13 @@ pub live reading = read_gait(@current.walk.trackway.prints, @current.walk.touche
 
 fn first_session() -> Session { Session(Setup {}) }
 
-pub fn nudge() { set_off(@current.wanted) }
+pub fn nudge() {
+  @current = Session.nudged(@current.wanted)
+  note_new_walk()
+}
 
-pub fn set_off(setup: Setup) {
-  @current = Session.nudged(setup)
+pub fn retrace(cast: Cast) {
+  @current = Session.retracing(cast)
   note_new_walk()
 }
 
@@ -38,7 +42,7 @@ fn note_new_walk() {
 
 // Flicking a toy that hasn't set off yet is one more way to nudge it.
 pub fn flick(impulse: F64) {
-  claim if old @current.walk.trackway.prints.size > 0 { set_off never called }
+  claim if old @current.walk.trackway.prints.size > 0 { nudge never called }
 
   if @current.has_started { @current.flick(impulse) } else { nudge() }
   @is_paused = false

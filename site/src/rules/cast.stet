@@ -3,6 +3,7 @@ import json { Json }
 import ./gait { Gait, read_gait }
 import ./setup { Setup }
 import ./trackway { Print, latest }
+import ./walk { Walk }
 
 const prints_in_a_cast = 8
 const steps_untouched = 16
@@ -24,7 +25,7 @@ spec fn has_lasted(gait: Gait, prints: [Print], touched_at: Size) -> Bool {
 }
 
 // A toy on its way from one gait to another can pass through a third, which doesn't count.
-pub fn take_cast(prints: [Print], touched_at: Size, setup: Setup) -> Cast? {
+fn take_cast(prints: [Print], touched_at: Size, setup: Setup) -> Cast? {
   claim (result is not none) == has_lasted(read_gait(prints, touched_at).gait, prints, touched_at)
   claim if result is some(cast) {
     cast.gait == read_gait(prints, touched_at).gait and cast.gait.fits(prints)
@@ -51,4 +52,8 @@ pub fn take_cast(prints: [Print], touched_at: Size, setup: Setup) -> Cast? {
   var strides = List<Stride>()
   for print in latest(prints, prints_in_a_cast) { strides.push(print.stride) }
   Cast { gait: now, setup, strides }
+}
+
+pub fn cast_from(walk: Walk) -> Cast? {
+  take_cast(walk.trackway.prints, walk.touched_at, walk.setup())
 }

@@ -1,4 +1,8 @@
+import random
+import ./helpers { random_setup }
 import ./nudge
+import ./session { Session }
+import ./setup { Knob }
 
 fn cast_of_limp(steps: Size, touched_at: Size) -> Cast? {
   var track = trackway.Trackway()
@@ -55,4 +59,32 @@ test "a toy that runs down smoothly isn't cast as a scramble" {
 
 test "a limp whose short step is under 80 mm is cast as a limp" {
   expect cast_of(List.filled_by(30, i => 85 - i % 2 * 10))?.gait == :limp
+}
+
+// Saves a cast, loads it, sets it up and looks for its strides among the first ten prints.
+fn expect_to_be_retraced(cast: Cast) {
+  session = Session.retracing(json.decode<Cast>(json.encode(cast)))
+  var walk = copy session.walk
+  while walk.trackway.prints.size < 10 and walk.take_step() {}
+  laid = walk.trackway.prints
+  expect any first in 0..laid.size - 7 {
+    every i in 0..8 { (laid[first + i].stride - cast.strides[i]).abs() <= 3 }
+  }
+
+  expect walk.setup() == cast.setup and walk.toy.from_hand == session.walk.toy.walker.energy().held
+}
+
+test "however a cast was come by, setting it up again lays its strides" (seed: u64) {
+  var dice = random.new(seed), session = Session.nudged(random_setup(edit dice))
+  for _ in 0..4 {
+    knob = Knob.all[dice.below(Knob.all.size)]
+    session.turn(knob, session.wanted.get(knob) + dice.below(31) - 15)
+    if dice.below(3) == 0 { session.flick(0.02 * (dice.float() - 0.5)) }
+    session.pass(10.0 + 15.0 * dice.float())
+    cast = cast_from(session.walk) else continue
+    expect_to_be_retraced(cast)
+
+    // A walk that began from a cast can be cast in its turn.
+    if dice.below(2) == 0 { session = Session.retracing(cast) }
+  }
 }

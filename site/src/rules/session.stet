@@ -1,4 +1,5 @@
 // A person's time with the toy: what they've asked for, and the walk that's under way.
+import ./cast { Cast }
 import ./forecast { gait_after, trial_steps, try_out }
 import ./gait { Gait }
 import ./nudge
@@ -60,6 +61,14 @@ pub fn Session.nudged(setup: Setup) -> Session {
   claim result.wanted == setup and result.walk.setup() == setup
 
   Session { wanted: setup, walk: nudge.nudged(setup), has_started: true }
+}
+
+// A session whose toy has just set off over fresh clay, to lay this cast's strides again.
+pub fn Session.retracing(cast: Cast) -> Session {
+  claim result.is_walking() and result.walk.is_fresh()
+  claim result.wanted == cast.setup and result.walk.setup() == cast.setup
+
+  Session.nudged(cast.setup)
 }
 
 pub fn Session.is_walking(self) -> Bool { @has_started and @walk.ending is none }
