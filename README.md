@@ -12,7 +12,8 @@ on its legs and its ramp.
   each gait has a tune.
 - **Follow the map** under the Tilt slider, which shows what these legs would do at every tilt.
   Its buttons give the gait that they name.
-- **Collect a cast** of each of the five gaits. Your browser keeps the first of each.
+- **Collect a cast** of each of the five gaits. Your browser keeps the first of each, and "Set up
+  again" walks its strides once more.
 
 It's written in Stet, whose pages are experimental, and has been tried only in Chromium.
 
@@ -117,6 +118,21 @@ tilt (session.stet, forecast.stet).
   Otherwise its trackway is kept. A toy that isn't walking is never set going.
 - Only tested, on random walks: that what's foreseen, by walking a copy in private, is what then
   comes as time passes.
+
+### "Set up again" walks a cast's strides
+
+It starts on fresh clay with the cast's setup, and lays the cast's eight strides in order, each
+within 3 mm, among its first ten prints. It then walks on by gravity, and the caption names the new
+prints by the usual rules. For that, a cast keeps how the toy was moving as its left foot landed,
+eight or nine prints before the cast's last. One that was saved without that is set up by a nudge
+(cast.stet, walk.stet, session.stet).
+
+- Proved: each new cast has a start, taken from the walk's record of that landing. The toy had the
+  cast's setup there, and no hand has touched it since.
+- Proved: setting it up gives a walking toy with that setup and that motion, on fresh clay, and all
+  of its energy is the hand's.
+- Only tested, on random walks whose casts are saved and read back: that the record is true, and
+  that the same start then gives the same strides.
 
 ## What's simplified
 

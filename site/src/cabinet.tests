@@ -1,7 +1,11 @@
 import json
 import test_tabs { BrowserTab, becomes_true, css, wait }
-import ./helpers { attribute, numbers_in, open_toy, print_count, verdict, wait_for_print }
+import ./helpers {
+  attribute, numbers_in, open_toy, print_count, strides_shown, verdict, wait_for_print,
+}
 import ./rules/cast { Stride }
+import ./rules/nudge
+import ./rules/setup { Setup }
 
 with test_tabs
 
@@ -51,11 +55,36 @@ test "a jig that was found by tilting is walked again, even after a reload" {
   expect tab.value("Left leg's weight") == "260" and tab.value("Tilt") == "59"
   expect print_count(tab) == 0
   wait_for_print(tab, 10)
-  laid = tab.texts(css(".slab text")).flat_map(text => numbers_in(text))
+  laid = strides_shown(tab)
   expect laid.size == 10 and cast.size == 8
   expect any first in 0..=2 {
     every i in 0..8 { laid[first + i].is_near(F64(cast[i]), 3.0) }
   }
+
+  // Ten prints are too few to name a jig from, so the caption has to wait for more.
+  expect verdict(tab) == "Finding its feet"
+  expect becomes_true(10s, () => verdict(tab) == "Jig")
+}
+
+test "a cast that was saved with no start still opens, and is set up by a nudge" {
+  set_time_limit(120s)
+  tab = open_toy()
+  tab.store(
+    :local,
+    "casts",
+    `[{"gait":"limp","setup":{"slope":44,"left_weight":260},"strides":[331,313,331,313,331,313,331,313]}]`,
+  )
+  tab.reload()
+  expect tally(tab) == "1 of 5 found"
+  tab.click("Set up the limp again")
+  expect tab.value("Left leg's weight") == "260" and tab.value("Tilt") == "44"
+  wait_for_print(tab, 3)
+  var nudged = nudge.nudged(Setup { left_weight: 260 })
+  for stride in strides_shown(tab) {
+    expect nudged.take_step() and F64(nudged.trackway.prints.last()?.stride else 0) == stride
+  }
+
+  expect becomes_true(15s, () => verdict(tab) == "Limp")
 }
 
 test "a waddle isn't cast until the hand has left it alone" {
@@ -80,6 +109,16 @@ test "a saved cast with an impossible setup is left out" {
   tab.store(:local, "casts", `[{"gait":"jig","setup":{"slope":900},"strides":[300]}]`)
   tab.reload()
   expect tally(tab) == "0 of 5 found"
+}
+
+test "a saved cast with an impossible start is left out" {
+  tab = open_toy()
+  for (rate, found) in [("2.0", "1 of 5 found"), ("1e300", "0 of 5 found")] {
+    start = `{"motion":{"rates":{"stance":` + rate + `}},"at":0}`
+    tab.store(:local, "casts", `[{"gait":"jig","setup":{},"strides":[300],"start":` + start + "}]")
+    tab.reload()
+    expect tally(tab) == found
+  }
 }
 
 test "with no room to save, it walks on and doesn't announce a cast at every step" {

@@ -44,3 +44,17 @@ test "on a level ramp it only runs down, until a hand lifts its weights" {
   // Two weights of 0.3 kg have each risen by 0.07 m.
   expect (joules(tab).hand - at_first.hand).is_near(0.41, 0.1)
 }
+
+test "all of the energy that a cast is set up with is the hand's" {
+  set_time_limit(120s)
+  tab = open_toy()
+  tab.click("Fast")
+  tab.click("Nudge")
+  wait(5s)
+  expect joules(tab).slope > 5.0
+  tab.click("Set up the waddle again")
+  at_first = joules(tab)
+  expect at_first.hand == at_first.held > 3.0 and at_first.slope == 0.0 and at_first.lost == 0.0
+  wait(1s)
+  expect joules(tab).hand == at_first.hand and 1.0 < joules(tab).slope < 2.5
+}

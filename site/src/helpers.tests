@@ -19,6 +19,10 @@ pub fn wait_for_print(tab: BrowserTab, number: Int) {
   expect becomes_true(60s, () => print_count(tab) >= number) and print_count(tab) == number
 }
 
+pub fn strides_shown(tab: BrowserTab) -> List<F64> {
+  tab.texts(css(".slab text")).flat_map(text => numbers_in(text))
+}
+
 pub fn attribute(tab: BrowserTab, selector: Str, name: Str) -> Text {
   tab.attribute(css(selector), name) else panic("the attribute is missing")
 }

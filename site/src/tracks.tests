@@ -1,13 +1,9 @@
 import test_tabs { BrowserTab, becomes_true, css, wait }
-import ./helpers { attribute, numbers_in, open_toy, verdict, verdict_detail }
+import ./helpers { attribute, numbers_in, open_toy, strides_shown, verdict, verdict_detail }
 import ./rules/nudge
 import ./rules/setup { Setup }
 
 with test_tabs
-
-fn strides_shown(tab: BrowserTab) -> List<F64> {
-  tab.texts(css(".slab text")).flat_map(text => numbers_in(text))
-}
 
 fn print_position(tab: BrowserTab, number: Int) -> F64 {
   numbers_in(attribute(tab, "#print-{number}", "transform"))[0]

@@ -1,6 +1,7 @@
 // A plaster cast of a stretch of trackway, which is taken when a gait has proved that it lasts.
 import json { Json }
 import ./gait { Gait, read_gait }
+import ./mechanics { Motion }
 import ./setup { Setup }
 import ./trackway { Print, latest }
 import ./walk { Walk }
@@ -10,7 +11,16 @@ const steps_untouched = 16
 
 pub type Stride = Int where 1 <= it <= 2000
 
-pub data Cast { gait: Gait, setup: Setup, strides: List<Stride> }
+// How the toy was moving as it stood in a left print, `at` millimeters into its walk. The limits
+// are far beyond any real walk, and keep out saved numbers that the equations couldn't take.
+pub data Start { motion: Motion, at: Int }
+  where -1.5 <= motion.angles.stance <= 1.5 and -1.5 <= motion.angles.swing <= 1.5,
+    -20.0 <= motion.rates.stance <= 20.0 and -20.0 <= motion.rates.swing <= 20.0,
+    0 <= at <= 1_000_000_000_000
+
+// One setup can have several gaits, so it takes `start` to lay the strides again. Casts that were
+// saved by an earlier version of the page have none.
+pub data Cast { gait: Gait, setup: Setup, strides: List<Stride>, start: Start? = none }
 pub Cast is Json
 
 // The gait has had this name at each of the last eight prints, and no hand has touched the toy for
@@ -55,5 +65,22 @@ fn take_cast(prints: [Print], touched_at: Size, setup: Setup) -> Cast? {
 }
 
 pub fn cast_from(walk: Walk) -> Cast? {
-  take_cast(walk.trackway.prints, walk.touched_at, walk.setup())
+  spec prints = walk.trackway.prints
+  claim take_cast(prints, walk.touched_at, walk.setup())
+    == if result is some(cast) { some(Cast { ..cast, start: none }) } else { none }
+
+  // It starts eight or nine prints back, with this setup, and no hand has touched the toy since.
+  claim if result is some(cast) {
+    cast.start is some(start) and any i, landed in walk.left_landings {
+      8 <= prints.size - (2 * i + 2) <= 9
+        and 2 * i + 2 > walk.touched_at
+        and landed.setup == cast.setup
+        and identical(start.motion, landed.motion)
+        and start.at == landed.head_start + prints[2 * i + 1].at
+    }
+  }
+
+  cast = try take_cast(walk.trackway.prints, walk.touched_at, walk.setup())
+  landed = walk.left_landings[(walk.trackway.prints.size - prints_in_a_cast) / 2 - 1]
+  Cast { ..cast, start: Start { motion: landed.motion, at: landed.head_start + landed.foot } }
 }

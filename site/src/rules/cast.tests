@@ -1,5 +1,6 @@
 import random
 import ./helpers { random_setup }
+import ./mechanics { Pair }
 import ./nudge
 import ./session { Session }
 import ./setup { Knob }
@@ -87,4 +88,33 @@ test "however a cast was come by, setting it up again lays its strides" (seed: u
     // A walk that began from a cast can be cast in its turn.
     if dice.below(2) == 0 { session = Session.retracing(cast) }
   }
+}
+
+test "a cast is retraced exactly, even where the toy's energy was rounded" {
+  var dice = random.new(each(1824, 4156, 5483, 6002)), walk = nudge.nudged(random_setup(edit dice))
+  var casts = 0
+  while walk.trackway.prints.size < 66 and walk.take_step() {
+    cast = cast_from(walk) else continue
+    var again = Session.retracing(json.decode<Cast>(json.encode(cast))).walk
+    for _ in 0..8 + walk.trackway.prints.size % 2 { expect again.take_step() }
+    expect again.toy.walker.motion == walk.toy.walker.motion
+    casts += 1
+  }
+
+  expect casts > 0
+}
+
+test "a saved start that was edited by hand can't make the toy panic" (seed: u64) {
+  var dice = random.new(seed)
+  shares = List.filled_by(4, _ => (2.4 * dice.float() - 1.2).clamp(-1.0, 1.0))
+  motion = Motion {
+    angles: Pair { stance: shares[0], swing: shares[1] } * 1.5,
+    rates: Pair { stance: shares[2], swing: shares[3] } * 20.0,
+  }
+
+  start = Start { motion, at: dice.below(2) * 1_000_000_000_000 }
+  var session =
+    Session.retracing(Cast { gait: :jig, setup: random_setup(edit dice), strides: [], start })
+  session.pass(5.0)
+  expect session.walk.toy.lost >= 0
 }

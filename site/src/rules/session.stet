@@ -67,8 +67,16 @@ pub fn Session.nudged(setup: Setup) -> Session {
 pub fn Session.retracing(cast: Cast) -> Session {
   claim result.is_walking() and result.walk.is_fresh()
   claim result.wanted == cast.setup and result.walk.setup() == cast.setup
+  claim if cast.start is some(start) {
+    identical(
+      result.walk.toy.walker,
+      Walker { setup: cast.setup, motion: start.motion, head_start: start.at },
+    )
+  }
 
-  Session.nudged(cast.setup)
+  start = cast.start else return Session.nudged(cast.setup)
+  walk = Walk(cast.setup, start.motion, head_start: start.at)
+  Session { wanted: cast.setup, walk, has_started: true }
 }
 
 pub fn Session.is_walking(self) -> Bool { @has_started and @walk.ending is none }

@@ -16,15 +16,25 @@ pub type Walk {
   pub readonly ending: Ending? = none,
   // How many prints there were when a hand last touched the toy or its ramp.
   pub readonly touched_at: Size = 0,
+  // The toy as it was just after each print of its left foot, which is the foot that it sets off on.
+  pub readonly left_landings: List<Walker> = [],
 }
   // The toy is always standing in its newest print.
   claim @trackway.last_leg() == @toy.walker.stance and @trackway.length() == @toy.walker.foot
   claim @touched_at <= @trackway.prints.size
+  claim @left_landings.size == @trackway.prints.size / 2
+  claim (@toy.walker.stance == :left) == (@trackway.prints.size % 2 == 0)
+  claim every i, landed in @left_landings {
+    landed.stance == :left
+      and landed.foot == @trackway.prints[2 * i + 1].at
+      and (2 * i + 2 <= @touched_at or landed.setup == @toy.walker.setup)
+  }
 
-pub fn Walk.new(setup: Setup, motion: Motion) -> Walk {
+pub fn Walk.new(setup: Setup, motion: Motion, head_start: Int = 0) -> Walk {
   claim result.is_fresh() and result.setup() == setup
+  claim identical(result.toy.walker, Walker { setup, motion, head_start })
 
-  Walk { toy: Toy(Walker { setup, motion }) }
+  Walk { toy: Toy(Walker { setup, motion, head_start }) }
 }
 
 pub fn Walk.setup(self) -> Setup { @toy.walker.setup }
@@ -78,7 +88,11 @@ pub fn Walk.tick(edit self) {
   if @ending is not none { return }
   stood_on = @toy.walker.stance
   has_moved = @toy.coast(@toy.walker.next())
-  if @toy.walker.stance != stood_on { @trackway.stamp(@toy.walker.stance, @toy.walker.foot) }
+  if @toy.walker.stance != stood_on {
+    @trackway.stamp(@toy.walker.stance, @toy.walker.foot)
+    if @toy.walker.stance == :left { @left_landings.push(@toy.walker) }
+  }
+
   if not has_moved {
     @ending = :stalled
   } else if @toy.walker.fall() is some(fall) {

@@ -17,7 +17,15 @@ const tail_tip = Vector { x: -0.62, y: 0.0 }
 pub type Fall = on_nose | on_tail
 
 // `foot` is where the standing foot is, in millimeters down the ramp.
-pub data Walker { setup: Setup, stance: Leg = :left, foot: Int = 0, motion: Motion }
+pub data Walker {
+  setup: Setup,
+  stance: Leg = :left,
+  foot: Int = 0,
+  motion: Motion,
+  // How its energy is rounded depends on how far it has come, and that can alter a move. So a toy
+  // that retraces an earlier walk counts on from where that one had got to, in millimeters.
+  head_start: Int = 0,
+}
 
 // The mechanics' energies in whole microjoules, so that they add up exactly.
 pub data Energy { held: Int, descent: Int }
@@ -29,7 +37,7 @@ fn microjoules(joules: F64) -> Int {
 fn Walker.machine(self) -> Machine { Machine(@setup, @stance) }
 
 pub fn Walker.energy(self) -> Energy {
-  energies = @machine().energies(@motion, meters(@foot))
+  energies = @machine().energies(@motion, meters(@head_start + @foot))
 
   // A move is judged by the difference, so that's what is rounded. Rounding each by itself could
   // make an honest move a microjoule too rich, at a moment when it has no speed to give up.
@@ -98,7 +106,7 @@ fn Walker.landing(self, touching: Motion) -> Walker {
     else panic("the stride isn't a number")
   if stride <= 0 { panic("a foot landed that wasn't ahead") }
   Walker {
-    setup: @setup,
+    ..self,
     stance: @stance.other(),
     foot: @foot + stride,
     motion: @machine().landed(mirrored),
@@ -140,5 +148,6 @@ pub spec fn Walker.stands_like(self, other: Walker) -> Bool {
   @setup == other.setup
     and @stance == other.stance
     and @foot == other.foot
+    and @head_start == other.head_start
     and identical(@motion.angles, other.motion.angles)
 }
