@@ -1,5 +1,8 @@
-import test_tabs { BrowserTab, becomes_true, css, wait }
-import ./helpers { attribute, numbers_in, open_toy, strides_shown, verdict, verdict_detail }
+import test_tabs { BoundingBox, BrowserTab, becomes_true, css, wait }
+import ./helpers {
+  attribute, numbers_in, open_toy, print_count, strides_shown, verdict, verdict_detail,
+  wait_for_print,
+}
 import ./rules/nudge
 import ./rules/setup { Setup }
 
@@ -56,6 +59,44 @@ test "the chart shades the strides that a gait is named from" {
   wait(20s)
   expect tab.has_text(css(".key"), "The 8 shaded strides repeat to within 3 mm.")
   expect numbers_in(attribute(tab, ".evidence", "width")) == [8.0 * 23.5]
+}
+
+// Stops at the 60th print of a jig that repeats every 8 steps, which takes the most strides to
+// name.
+fn pause_in_the_longest_jig(tab: BrowserTab) {
+  tab.type("Tilt", "69")
+  tab.click("Fast")
+  tab.click("Nudge")
+  expect becomes_true(20s, () => print_count(tab) >= 57)
+  tab.click("Normal")
+  wait_for_print(tab, 60)
+  tab.click("Pause")
+  expect verdict_detail(tab) == "A dance that repeats every 8 steps."
+  expect tab.has_text(css(".key"), "The 20 shaded strides repeat to within 3 mm.")
+}
+
+fn is_within(inner: BoundingBox, outer: BoundingBox) -> Bool {
+  outer.x <= inner.x
+    and inner.x + inner.width <= outer.x + outer.width
+    and outer.y <= inner.y
+    and inner.y + inner.height <= outer.y + outer.height
+}
+
+// How many dots are wholly inside the shading, the chart and the window's width.
+fn shaded_dots_in_sight(tab: BrowserTab, width: Int) -> Int {
+  (chart, shading) = (tab.bounding_box(css(".rhythm")), tab.bounding_box(css(".evidence")))
+  expect 0.0 <= chart.x and chart.x + chart.width <= F64(width)
+  dots = tab.bounding_boxes(css(".rhythm circle"))
+  dots.count(dot => is_within(dot, chart) and is_within(dot, shading))
+}
+
+test "a phone's chart shows all 20 of the strides that its caption counts" {
+  set_time_limit(120s)
+  width = each(390, 320)
+  tab = open_toy()
+  tab.resize(width, 800)
+  pause_in_the_longest_jig(tab)
+  expect shaded_dots_in_sight(tab, width) == 20
 }
 
 test "looking back stays put while it walks on, and a new walk follows the dinosaur again" {
