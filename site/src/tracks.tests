@@ -99,6 +99,23 @@ test "a phone's chart shows all 20 of the strides that its caption counts" {
   expect shaded_dots_in_sight(tab, width) == 20
 }
 
+test "at any width from 320 px, the shaded strides are all in sight, and the axis can be read" {
+  set_time_limit(120s)
+  tab = open_toy()
+  pause_in_the_longest_jig(tab)
+  var width = 320
+  while width < 2000 {
+    tab.resize(width, 800)
+    expect (width, shaded_dots_in_sight(tab, width)) == (width, 20)
+    chart = tab.bounding_box(css(".rhythm"))
+    for label in tab.bounding_boxes(css(".rhythm text")) {
+      expect is_within(label, chart) and label.height >= 12.0
+    }
+
+    width += width / 64
+  }
+}
+
 test "looking back stays put while it walks on, and a new walk follows the dinosaur again" {
   tab = open_toy()
   expect tab.is_disabled("Look back")
