@@ -82,6 +82,8 @@ it's 3 to 8 (gait.stet, cast.stet, forecast.stet).
 - Only tested: how uneven a scramble has to be; that a trial is the walk that a nudge on the page
   gives, so the map is blank only where that ends early; that the chosen tilt is in the middle of the
   widest band; and that the cabinet keeps one cast of each gait, even with two tabs open.
+- Only tested, in Chromium: that every stride which the chart's caption counts is in sight, at any
+  width from 320 px.
 - Checked as it's loaded: that a saved cast's numbers are in range. Its name is taken on trust.
 
 ### The dinosaur gains energy only from the slope or your hand

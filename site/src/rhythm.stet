@@ -37,38 +37,42 @@ pub view Rhythm(last_shown: Int) {
     none
   }
 
-  <svg
-    class="rhythm"
-    viewBox="0 0 1000 110"
-    preserveAspectRatio="xMaxYMid slice"
-    role="img"
-    aria-label="A chart of the recent strides"
-    data-gait={play.reading.gait.name}
-  >
-    if @evidence is some(count) {
-      <rect
-        class="evidence"
-        x={x_of(count) + spacing / 2.0}
-        width={spacing * F64(count)}
-        height="110"
-        rx="6"
-      />
-    }
-    for i, stride in [@scale.high, (@scale.low + @scale.high) / 2, @scale.low] key i {
-      <path class="grid" d="M0 {@scale.y(stride)} H942"/>
-      <text x="1000" y={@scale.y(stride) + 4.0}>"{stride} mm"</text>
-    }
-    <polyline points={@points.join(" ")}/>
-    for print in @prints {
-      <circle
-        class={print.leg.name}
-        id="stride-{print.number}"
-        cx={x_of(last_shown - print.number)}
-        cy={@scale.y(print.stride)}
-        r="5"
-      />
-    }
-  </svg>
+  <div class="chart">
+    <svg
+      class="rhythm"
+      viewBox="0 0 1000 110"
+      preserveAspectRatio="xMaxYMid slice"
+      role="img"
+      aria-label="A chart of the recent strides"
+      data-gait={play.reading.gait.name}
+    >
+      for i, stride in [@scale.high, (@scale.low + @scale.high) / 2, @scale.low] key i {
+        <path class="grid" d="M0 {@scale.y(stride)} H942"/>
+        <text x="1000" y={@scale.y(stride) + 4.0}>"{stride} mm"</text>
+      }
+      <g class="strides" style.transform-origin="{right_edge}px 0">
+        if @evidence is some(count) {
+          <rect
+            class="evidence"
+            x={x_of(count) + spacing / 2.0}
+            width={spacing * F64(count)}
+            height="110"
+            rx="6"
+          />
+        }
+        <polyline points={@points.join(" ")}/>
+        for print in @prints {
+          <circle
+            class={print.leg.name}
+            id="stride-{print.number}"
+            cx={x_of(last_shown - print.number)}
+            cy={@scale.y(print.stride)}
+            r="5"
+          />
+        }
+      </g>
+    </svg>
+  </div>
   <p class="note key">
     <span class="left">"Left foot"</span>
     <span class="right">"Right foot"</span>

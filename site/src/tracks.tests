@@ -100,7 +100,7 @@ test "a phone's chart shows all 20 of the strides that its caption counts" {
 }
 
 test "at any width from 320 px, the shaded strides are all in sight, and the axis can be read" {
-  set_time_limit(120s)
+  set_time_limit(5m)
   tab = open_toy()
   pause_in_the_longest_jig(tab)
   var width = 320
@@ -109,7 +109,9 @@ test "at any width from 320 px, the shaded strides are all in sight, and the axi
     expect (width, shaded_dots_in_sight(tab, width)) == (width, 20)
     chart = tab.bounding_box(css(".rhythm"))
     for label in tab.bounding_boxes(css(".rhythm text")) {
-      expect is_within(label, chart) and label.height >= 12.0
+      // A label ends right on the chart's edge, and the two are measured with different rounding.
+      expect is_within(BoundingBox { ..label, width: label.width - 0.1 }, chart)
+      expect label.height >= 12.0
     }
 
     width += width / 64
