@@ -36,8 +36,8 @@ It's written in Stet, whose pages are experimental, and has been tried only in C
 
 They're in site/src/rules. A tick is 1/120 of a second. The proofs cover calls that return, so it's
 only tested that nothing panics. No proof covers what's drawn, or which values a view passes to a
-rule, so page tests read back the prints, the captions, the charts and the figures. The
-stall's caption is the exception, since no page test can aim the flicks for it.
+rule, so page tests read back the prints, the captions, the charts and the figures. No page
+test can aim the flicks for a stall, so a plain test reads that caption's words.
 
 "Random play" below is random skeletons on random ramps, with their knobs turned and their tails
 flicked at random, watched at every tick (rules/helpers.tests).

@@ -65,3 +65,16 @@ pub fn random_setup(edit dice: random.Rng) -> Setup {
 fn position_of(knob: Knob, share: F64) -> Int {
   knob.least + (F64(knob.most - knob.least) * (1.2 * share - 0.1)).to_int_clamped()
 }
+
+// These flicks leave the toy all but still, just as a foot comes down.
+pub fn play_until_it_stalls() -> Session {
+  setup = Setup { slope: 1, left_weight: 122, right_weight: 243, foot_curve: 36, tail_weight: 297 }
+  var session = Session.nudged(setup)
+  for (ticks, impulse) in [(14, -0.03487), (9, 0.03029), (25, 0.01), (23, -0.035)] {
+    for _ in 0..ticks { session.pass(tick_seconds) }
+    session.flick(impulse)
+  }
+
+  session.pass(1.0)
+  session
+}

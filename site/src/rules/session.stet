@@ -68,10 +68,11 @@ pub fn Session.retracing(cast: Cast) -> Session {
   claim result.is_walking() and result.walk.is_fresh()
   claim result.wanted == cast.setup and result.walk.setup() == cast.setup
   claim if cast.start is some(start) {
-    identical(
-      result.walk.toy.walker,
-      Walker { setup: cast.setup, motion: start.motion, head_start: start.at },
-    )
+    identical(result.walk.toy.walker, Walker {
+      setup: cast.setup,
+      motion: start.motion,
+      head_start: start.at,
+    })
   }
 
   start = cast.start else return Session.nudged(cast.setup)

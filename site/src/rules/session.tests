@@ -1,6 +1,6 @@
 import random
 import ./gait { read_gait }
-import ./helpers { random_setup, watch_tick }
+import ./helpers { play_until_it_stalls, random_setup, watch_tick }
 import ./mechanics
 
 test "the toy stands still until it's nudged, and takes a change at once" {
@@ -51,15 +51,7 @@ test "a flick that brings both legs to rest at once ends in a fall, and doesn't 
 }
 
 test "a toy that can't pay for its landing stalls, and isn't left frozen in mid-walk" {
-  // These flicks leave the toy all but still, just as a foot comes down.
-  setup = Setup { slope: 1, left_weight: 122, right_weight: 243, foot_curve: 36, tail_weight: 297 }
-  var session = Session.nudged(setup)
-  for (ticks, impulse) in [(14, -0.03487), (9, 0.03029), (25, 0.01), (23, -0.035)] {
-    for _ in 0..ticks { session.pass(tick_seconds) }
-    session.flick(impulse)
-  }
-
-  session.pass(1.0)
+  session = play_until_it_stalls()
   expect session.walk.ending == :stalled and not session.is_walking()
 
   // It's standing at rest with its legs apart and both feet down, and there's no dent.

@@ -1,34 +1,34 @@
 // The caption in the stage's corner, which says what the dinosaur is doing.
 import ../play
-import ../rules/gait { shortest_full_stride }
-import ../rules/trackway { latest }
+import ../rules/gait { Reading, shortest_full_stride }
+import ../rules/session { Session }
+import ../rules/trackway { Print, latest }
 import ../words
 
-fn title() -> Text {
-  if not play.current.has_started { return "Give it a nudge" }
-  match play.current.walk.ending {
+fn title(session: Session, reading: Reading) -> Text {
+  if not session.has_started { return "Give it a nudge" }
+  match session.walk.ending {
     some(:fell(:on_nose)) => "Nosedive!"
     some(:fell(:on_tail)) => "Sat on its tail!"
     some(:stalled) => "Stalled!"
-    none => words.gait_name(play.reading.gait)
+    none => words.gait_name(reading.gait)
   }
 }
 
-fn detail() -> Text {
-  if not play.current.has_started { return "After that, it's all gravity." }
-  steps = play.print_count.with_noun("step", "steps")
-  match play.current.walk.ending {
+fn detail(session: Session, reading: Reading) -> Text {
+  if not session.has_started { return "After that, it's all gravity." }
+  steps = session.walk.trackway.prints.size.with_noun("step", "steps")
+  match session.walk.ending {
     some(:fell(:on_nose)) => "After {steps}, its free leg wasn't there to catch it."
     some(:fell(:on_tail)) => "After {steps}, it was too slow to get over its foot."
     some(:stalled) => "After {steps}, it came to a dead stop."
-    none => gait_detail()
+    none => gait_detail(session.walk.trackway.prints, reading)
   }
 }
 
-fn gait_detail() -> Text {
-  prints = play.current.walk.trackway.prints
-  strides = latest(prints, play.reading.period else 0).map(print => print.stride).sorted()
-  match play.reading.gait {
+fn gait_detail(prints: [Print], reading: Reading) -> Text {
+  strides = latest(prints, reading.period else 0).map(print => print.stride).sorted()
+  match reading.gait {
     :settling => "Its strides aren't repeating yet."
     :shuffle => "Tiny steps, of less than {shortest_full_stride} mm."
     :waddle => "Steady steps of {strides[0]} mm."
@@ -42,7 +42,7 @@ pub view Verdict() {
   live tone = if play.current.is_walking() { play.reading.gait.name } else { "none" }
 
   <div class="verdict" data-gait={@tone}>
-    <h2 aria-live="polite">{title()}</h2>
-    <p>{detail()}</p>
+    <h2 aria-live="polite">{title(play.current, play.reading)}</h2>
+    <p>{detail(play.current, play.reading)}</p>
   </div>
 }
