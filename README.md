@@ -21,17 +21,6 @@ It's written in Stet, whose pages are experimental, and has been tried only in C
     stet test           # needs Node 22.15 or later, and Chromium
     stet prove
 
-## Open questions
-
-- **Is a trip a landing?** A foot that never gets clear after the legs cross, or that comes down
-  behind as the toy rocks back, takes no weight and leaves no print. Counting those would take new
-  physics, and prints that go uphill. Nine in ten falls with hands off have a foot over 50 mm deep.
-- **Should an early tumble be called a scramble?** That name waits for 24 untouched steps, so about
-  four falls in five go straight from "Finding its feet". The prints show the scramble either way.
-- **How long must a gait last to be cast?** Eight prints lets in a jig that's slowly fading to a
-  limp, or a limp to a waddle, in about one walk in eighty. The cabinet never replaces a cast.
-- **Should a reload keep the sliders and the trackway?** Only the casts are kept.
-
 ## Its rules
 
 They're in site/src/rules. A tick is 1/120 of a second. The proofs cover calls that return, so it's
@@ -44,8 +33,10 @@ flicked at random, watched at every tick (rules/helpers.tests).
 
 ### Each landing leaves exactly one print, in order
 
-A foot lands when it comes down out of the air, more than 8 mm ahead of the other (walker.stet,
-walk.stet, trackway.stet, session.stet).
+A foot lands when it comes down out of the air, more than 8 mm ahead of the other, and takes the
+weight. A trip, in which a foot never gets clear after the legs cross, isn't a landing and leaves no
+print. Nor is a foot that comes down behind as the toy rocks back (walker.stet, walk.stet,
+trackway.stet, session.stet).
 
 - Proved: a tick that takes the legs through the angles of a landing adds one print. A tick adds
   one only if the equations bring a foot down, and the weight then passes to that leg.
@@ -64,6 +55,13 @@ A stride is the distance from one print to the next. A pattern of *n* strides re
 last 2*n* + 4, any two on the same beat are within 3 mm. It also has to differ from each shorter
 pattern, in the same way every time round. It's a waddle if *n* is 1, a limp if it's 2, and a jig if
 it's 3 to 8 (gait.stet, cast.stet, forecast.stet).
+
+A walk that has no pattern and isn't a shuffle is a scramble when all of these hold, and is otherwise
+"Finding its feet":
+
+1. It has taken 24 or more steps since it set off, or was last touched.
+2. One of its last ten strides is more than 3 mm longer than that foot's one before.
+3. Among its last twelve strides, two by the same foot differ by 15 mm or more.
 
 - Proved: those three names are given only to strides that repeat, and a limp's are long and short
   by turns. The period goes with the name, and is the shortest pattern's.
@@ -84,7 +82,7 @@ it's 3 to 8 (gait.stet, cast.stet, forecast.stet).
   widest band; and that the cabinet keeps one cast of each gait, even with two tabs open.
 - Only tested, in Chromium: that every stride which the chart's caption counts is in sight, at any
   width from 320 px.
-- Checked as it's loaded: that a saved cast's numbers are in range. Its name is taken on trust.
+- Checked as it's loaded: that a saved cast's numbers are in range.
 
 ### The dinosaur gains energy only from the slope or your hand
 
@@ -135,6 +133,16 @@ eight or nine prints before the cast's last. One that was saved without that is 
   of its energy is the hand's.
 - Only tested, on random walks whose casts are saved and read back: that the record is true, and
   that the same start then gives the same strides.
+
+## Its limits
+
+- The live caption can't know that a fall is coming, so "Scramble" keeps its wait of 24 steps. Most
+  falls go straight from "Finding its feet", though the prints show the scramble.
+- A limp of 3 to 4 mm may be called a waddle at one print and a limp at another.
+- A cast takes eight prints, so it may catch a gait that's slowly fading. The cabinet never replaces
+  a cast.
+- A reload keeps only the casts. A saved cast's name is taken on trust, as is its start. A cast that
+  couldn't be saved lasts for that visit.
 
 ## What's simplified
 
