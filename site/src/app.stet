@@ -10,7 +10,7 @@ import ./toolbar { Toolbar }
 import ./tracks { TracksPanel }
 
 // Only opening the page, and setting off from the top of the ramp, get fresh clay.
-claim never uses Session.nudged except [play.nudge, Session.tilt_for, Session.retracing]
+claim never uses Session.nudged except [play.nudge, play.tilt_for, play.retrace]
 claim never uses Session.retracing except [play.retrace]
 claim never uses Session.new except [play.first_session]
 

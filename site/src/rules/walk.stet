@@ -16,7 +16,7 @@ pub type Walk {
   pub readonly ending: Ending? = none,
   // How many prints there were when a hand last touched the toy or its ramp.
   pub readonly touched_at: Size = 0,
-  // The toy as it was just after each print of its left foot, which is the foot that it sets off on.
+  // The toy as it was just after each print of its left foot, which is the one that it starts on.
   pub readonly left_landings: List<Walker> = [],
 }
   // The toy is always standing in its newest print.
