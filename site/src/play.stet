@@ -43,6 +43,7 @@ fn note_new_walk() {
 // Flicking a toy that hasn't set off yet is one more way to nudge it.
 pub fn flick(impulse: F64) {
   claim if old @current.walk.trackway.prints.size > 0 { nudge never called }
+  claim retrace never called and tilt_for never called
 
   if @current.has_started { @current.flick(impulse) } else { nudge() }
   @is_paused = false
