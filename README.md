@@ -8,8 +8,9 @@ on its legs and its ramp.
   sliders do the same. A walking toy is eased to each new setting, which a dashed outline marks.
 - **Flick its tail** up (F) or down (D), with Shift for a hard flick. Or pull the tail and let go,
   which Escape calls off.
-- **Read the trackway,** which you can wind back to the first print. P pauses. With the sound on,
+- **Read the trackway,** and the strip that tells the walk's story. P pauses. With the sound on,
   each gait has a tune.
+- **Look back** at any print, and press "Go back to here" to try something else from there.
 - **Follow the map** under the Tilt slider, which shows what these legs would do at every tilt.
   Its buttons give the gait that they name.
 - **Collect a cast** of each of the five gaits. Your browser keeps the first of each, and "Set up
@@ -133,6 +134,32 @@ eight or nine prints before the cast's last. One that was saved without that is 
   of its energy is the hand's.
 - Only tested, on random walks whose casts are saved and read back: that the record is true, and
   that the same start then gives the same strides.
+
+### The strip tells the story of the walk
+
+Each print has the name that the gait had as it landed, and neighbors with one name make a stretch.
+After a fall, the closing run of "Finding its feet" and "Scramble", twelve prints at most, becomes
+"Scramble before the tumble", if the final strides meet a scramble's second and third rules. A stall
+gets none. That name gives no cast, and is never the live caption.
+
+A notch marks each step in which the tail was flicked or a knob moved on the toy. Step 21 runs from
+print 20 to print 21, or to the walk's end. So there's none for a nudge, for a knob that's turned
+after the end, or for one that's turned in a pause until the toy walks on.
+
+### Looking back changes nothing
+
+Looking at a print pauses a walking toy. The stage, the sliders, the map and the energy figures show
+that landing, and the caption gives the strip's name for it. The clay and the chart wind back, and
+the dent is hidden. The knobs, the handles, the flicks and the map's buttons are disabled. It makes
+no sound and takes no cast. "Now" shows the present as it was left, and Resume walks on from there.
+A nudge uses the present's knobs, and not the ones that are being looked at.
+
+### Going back makes a landing the present
+
+"Go back to here" leaves the toy paused just after that landing, with the knobs, the account and the
+steps since the last touch as they were then. Left alone, it lays the very prints, and meets the very
+end, that it would have if nothing had been done after that landing. Only this, or a fresh start,
+removes prints. It makes no sound, and the casts, the speed and the sound's switch stay as they are.
 
 ## Its limits
 
