@@ -71,16 +71,21 @@ pub fn cast_from(walk: Walk) -> Cast? {
 
   // It starts eight or nine prints back, with this setup, and no hand has touched the toy since.
   claim if result is some(cast) {
-    cast.start is some(start) and any i, landed in walk.left_landings {
-      8 <= prints.size - (2 * i + 2) <= 9
-        and 2 * i + 2 > walk.touched_at
+    cast.start is some(start) and any i, landing in walk.landings {
+      landed = landing.toy.walker
+      8 <= prints.size - (i + 1) <= 9
+        and landed.stance == :left
+        and i + 1 > walk.touched_at
         and landed.setup == cast.setup
         and identical(start.motion, landed.motion)
-        and start.at == landed.head_start + prints[2 * i + 1].at
+        and start.at == landed.head_start + prints[i].at
     }
   }
 
   cast = try take_cast(walk.trackway.prints, walk.touched_at, walk.setup())
-  landed = walk.left_landings[(walk.trackway.prints.size - prints_in_a_cast) / 2 - 1]
+
+  // The left foot lays the even prints.
+  number = (walk.trackway.prints.size - prints_in_a_cast) / 2 * 2
+  landed = walk.landings[number - 1].toy.walker
   Cast { ..cast, start: Start { motion: landed.motion, at: landed.head_start + landed.foot } }
 }

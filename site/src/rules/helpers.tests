@@ -42,17 +42,22 @@ pub fn play_at_random(player: Player, seed: u64) -> List<Tick> {
   var dice = random.new(seed)
   var session = Session.nudged(random_setup(edit dice)), ticks = List<Tick>()
   while session.is_walking() and ticks.size < 20 * ticks_a_second {
-    if dice.below(1000) < player.turns {
-      knob = Knob.all[dice.below(Knob.all.size)]
-      session.turn(knob, position_of(knob, dice.float()))
-    }
-
-    // The hardest flick on the page is 0.035, up or down.
-    if dice.below(1000) < player.flicks { session.flick(0.07 * (dice.float() - 0.5)) }
+    meddle(edit session, player, edit dice)
     ticks.push(watch_tick(edit session))
   }
 
   ticks
+}
+
+// Does what this player does between two ticks.
+pub fn meddle(edit session: Session, player: Player, edit dice: random.Rng) {
+  if dice.below(1000) < player.turns {
+    knob = Knob.all[dice.below(Knob.all.size)]
+    session.turn(knob, position_of(knob, dice.float()))
+  }
+
+  // The hardest flick on the page is 0.035, up or down.
+  if dice.below(1000) < player.flicks { session.flick(0.07 * (dice.float() - 0.5)) }
 }
 
 pub fn random_setup(edit dice: random.Rng) -> Setup {
@@ -77,4 +82,11 @@ pub fn play_until_it_stalls() -> Session {
 
   session.pass(1.0)
   session
+}
+
+// Lets the clock run until this print has landed, or the walk has ended.
+pub fn walk_to(edit session: Session, number: Int) {
+  while session.is_walking() and session.walk.trackway.prints.size < number {
+    session.pass(tick_seconds)
+  }
 }

@@ -8,17 +8,23 @@ import ./toy { Toy, hand_work, slope_work }
 import ./walk { Walk }
 import ./walker { Walker, tick_seconds }
 
+// What a session keeps of each landing, beside what its walk does. The count of ticks decides when
+// a knob next moves.
+pub data Mark { wanted: Setup, ticks: Int }
+
 pub type Session {
   // Where the knobs have been put. A walking toy catches up with this gradually.
   pub readonly wanted: Setup,
   pub readonly walk: Walk,
   pub readonly has_started: Bool = false,
+  pub readonly marks: List<Mark> = [],
   ticks: Int = 0,
   seconds_owed: F64 = 0.0,
 }
   // The clay is smooth until the toy is nudged, so standing it up afresh wipes nothing out.
   claim @has_started or @walk.trackway.prints.is_empty()
-  claim @ticks >= 0
+  claim @ticks >= 0 and every mark in @marks { mark.ticks >= 0 }
+  claim @marks.size == @walk.trackway.prints.size
 
 // A sudden change would knock the toy over, so each knob takes this long to move by one.
 table ticks_a_notch(knob: Knob) -> Int {
@@ -138,6 +144,20 @@ pub fn Session.flick(edit self, impulse: F64) {
   if @is_walking() { @walk.flick(impulse) }
 }
 
+// The session as it was just after this print.
+pub fn Session.as_at(self, number: Int) -> Session {
+  require 1 <= number <= @walk.trackway.prints.size
+
+  Mark { wanted, ticks } = @marks[number - 1]
+  Session {
+    wanted,
+    walk: @walk.as_at(number),
+    has_started: true,
+    marks: @marks[..number].list(),
+    ticks,
+  }
+}
+
 // Time passes in whole ticks, so a walk comes out the same at any frame rate.
 pub fn Session.pass(edit self, seconds: F64) {
   claim @walk.trackway.continues(old @walk.trackway)
@@ -216,6 +236,9 @@ fn Session.tick(edit self) {
   @ticks += 1
   if @walk.setup() != @wanted { @walk.adjust(@eased_setup()) }
   @walk.tick()
+  if @walk.trackway.prints.size > @marks.size {
+    @marks.push(Mark { wanted: @wanted, ticks: @ticks })
+  }
 }
 
 fn Session.eased_setup(self) -> Setup {

@@ -36,6 +36,14 @@ pub fn Trackway.stamp(edit self, leg: Leg, at: Int) {
   @prints.push(Print { number: @prints.size + 1, leg, at, stride: at - @length() })
 }
 
+// The trackway as it was when it had this many prints.
+pub fn Trackway.up_to(self, count: Size) -> Trackway {
+  proved require count <= @prints.size
+  claim result.prints == @prints[..count]
+
+  Trackway { prints: @prints[..count].list() }
+}
+
 // The prints from one place on the ramp up to another.
 pub fn Trackway.between(self, from: Int, to: Int) -> [Print] {
   claim result == @prints.filter(print => from <= print.at <= to)

@@ -10,24 +10,38 @@ import ./walker { Fall, Walker, foot_comes_down }
 // only as a foot comes down, which leaves it standing on both.
 pub type Ending = fell(Fall) | stalled
 
+// How a walk stood at the end of the tick that laid a print. It has an ending only if the toy
+// landed in the splits, and so fell in that same tick.
+pub data Landing { toy: Toy, ending: Ending?, touched_at: Size }
+
 pub type Walk {
   pub readonly toy: Toy,
   pub readonly trackway: Trackway = Trackway(),
   pub readonly ending: Ending? = none,
   // How many prints there were when a hand last touched the toy or its ramp.
   pub readonly touched_at: Size = 0,
-  // The toy as it was just after each print of its left foot, which is the one that it starts on.
-  pub readonly left_landings: List<Walker> = [],
+  pub readonly landings: List<Landing> = [],
 }
   // The toy is always standing in its newest print.
   claim @trackway.last_leg() == @toy.walker.stance and @trackway.length() == @toy.walker.foot
   claim @touched_at <= @trackway.prints.size
-  claim @left_landings.size == @trackway.prints.size / 2
   claim (@toy.walker.stance == :left) == (@trackway.prints.size % 2 == 0)
-  claim every i, landed in @left_landings {
-    landed.stance == :left
-      and landed.foot == @trackway.prints[2 * i + 1].at
-      and (2 * i + 2 <= @touched_at or landed.setup == @toy.walker.setup)
+  // There's one landing for each print, and the toy stood in that print then.
+  claim @landings.size == @trackway.prints.size
+  claim every i, landed in @landings {
+    landed.toy.walker.stance == @trackway.prints[i].leg
+      and (landed.toy.walker.stance == :left) == (i % 2 == 1)
+      and landed.toy.walker.foot == @trackway.prints[i].at
+      and landed.touched_at <= i
+  }
+  // Only a touch changes the setup, both up to now and up to each landing.
+  claim every i, landed in @landings {
+    i < @touched_at or landed.toy.walker.setup == @toy.walker.setup
+  }
+  claim every later in 0..@landings.size {
+    every i in @landings[later].touched_at..later {
+      @landings[i].toy.walker.setup == @landings[later].toy.walker.setup
+    }
   }
 
 pub fn Walk.new(setup: Setup, motion: Motion, head_start: Int = 0) -> Walk {
@@ -88,11 +102,6 @@ pub fn Walk.tick(edit self) {
   if @ending is not none { return }
   stood_on = @toy.walker.stance
   has_moved = @toy.coast(@toy.walker.next())
-  if @toy.walker.stance != stood_on {
-    @trackway.stamp(@toy.walker.stance, @toy.walker.foot)
-    if @toy.walker.stance == :left { @left_landings.push(@toy.walker) }
-  }
-
   if not has_moved {
     @ending = :stalled
   } else if @toy.walker.fall() is some(fall) {
@@ -101,6 +110,24 @@ pub fn Walk.tick(edit self) {
 
   // The clay soaks up whatever speed the toy ends with.
   if @ending is not none { @toy.coast(@toy.walker.slowed(0.0)) }
+  if @toy.walker.stance != stood_on {
+    @trackway.stamp(@toy.walker.stance, @toy.walker.foot)
+    @landings.push(Landing { toy: @toy, ending: @ending, touched_at: @touched_at })
+  }
+}
+
+// The walk as it was just after this print.
+pub fn Walk.as_at(self, number: Int) -> Walk {
+  require 1 <= number <= @trackway.prints.size
+
+  Landing { toy, ending, touched_at } = @landings[number - 1]
+  Walk {
+    toy,
+    trackway: @trackway.up_to(number),
+    ending,
+    touched_at,
+    landings: @landings[..number].list(),
+  }
 }
 
 pub fn Walk.flick(edit self, impulse: F64) {
