@@ -184,8 +184,12 @@ pub fn read_gait(prints: [Print], touched_at: Size) -> Reading {
 
   if shortest_period(prints) is some(period) { return Reading { gait: gait_with(period), period } }
   has_had_time = prints.size - touched_at >= steps_to_settle
-  is_scrambling = has_had_time and has_lunged(prints) and is_uneven(latest(prints, 12))
-  Reading { gait: if is_scrambling { :scramble } else { :settling } }
+  Reading { gait: if has_had_time and looks_scrambled(prints) { :scramble } else { :settling } }
+}
+
+// Whether strides that have no pattern meet a scramble's rules, apart from its wait.
+pub fn looks_scrambled(prints: [Print]) -> Bool {
+  has_lunged(prints) and is_uneven(latest(prints, 12))
 }
 
 // Whether one of the last ten strides is clearly longer than that foot's one before.

@@ -1,7 +1,7 @@
 // A person's time with the toy: what they've asked for, and the walk that's under way.
 import ./cast { Cast }
 import ./forecast { gait_after, trial_steps, try_out }
-import ./gait { Gait }
+import ./gait { Gait, read_gait }
 import ./nudge
 import ./setup { Knob, Setup, Slope }
 import ./toy { Toy, hand_work, slope_work }
@@ -9,8 +9,8 @@ import ./walk { Walk }
 import ./walker { Walker, tick_seconds }
 
 // What a session keeps of each landing, beside what its walk does. The count of ticks decides when
-// a knob next moves.
-pub data Mark { wanted: Setup, ticks: Int }
+// a knob next moves, and `gait` is the name that the caption gave then.
+pub data Mark { wanted: Setup, ticks: Int, gait: Gait }
 
 pub type Session {
   // Where the knobs have been put. A walking toy catches up with this gradually.
@@ -148,7 +148,7 @@ pub fn Session.flick(edit self, impulse: F64) {
 pub fn Session.as_at(self, number: Int) -> Session {
   require 1 <= number <= @walk.trackway.prints.size
 
-  Mark { wanted, ticks } = @marks[number - 1]
+  Mark { wanted, ticks, .. } = @marks[number - 1]
   Session {
     wanted,
     walk: @walk.as_at(number),
@@ -237,7 +237,8 @@ fn Session.tick(edit self) {
   if @walk.setup() != @wanted { @walk.adjust(@eased_setup()) }
   @walk.tick()
   if @walk.trackway.prints.size > @marks.size {
-    @marks.push(Mark { wanted: @wanted, ticks: @ticks })
+    reading = read_gait(@walk.trackway.prints, @walk.touched_at)
+    @marks.push(Mark { wanted: @wanted, ticks: @ticks, gait: reading.gait })
   }
 }
 

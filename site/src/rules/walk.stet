@@ -20,6 +20,8 @@ pub type Walk {
   pub readonly ending: Ending? = none,
   // How many prints there were when a hand last touched the toy or its ramp.
   pub readonly touched_at: Size = 0,
+  // The steps in which that happened before the walk's end. Step 21 is the one after print 20.
+  pub readonly touched_steps: List<Int> = [],
   pub readonly landings: List<Landing> = [],
 }
   // The toy is always standing in its newest print.
@@ -126,6 +128,7 @@ pub fn Walk.as_at(self, number: Int) -> Walk {
     trackway: @trackway.up_to(number),
     ending,
     touched_at,
+    touched_steps: @touched_steps.filter(step => step <= number),
     landings: @landings[..number].list(),
   }
 }
@@ -139,7 +142,7 @@ pub fn Walk.flick(edit self, impulse: F64) {
 
   if @ending is not none { return }
   @toy.handle(@toy.walker.flicked(impulse))
-  @touched_at = @trackway.prints.size
+  @note_touch()
 }
 
 pub fn Walk.adjust(edit self, setup: Setup) {
@@ -151,8 +154,14 @@ pub fn Walk.adjust(edit self, setup: Setup) {
   claim @touched_at == if setup == was.setup { old @touched_at } else { @trackway.prints.size }
 
   if setup == @setup() { return }
+  @note_touch()
   @toy.handle(Walker { ..@toy.walker, setup })
+}
+
+fn Walk.note_touch(edit self) {
   @touched_at = @trackway.prints.size
+  step = @trackway.prints.size + 1
+  if @ending is none and @touched_steps.last() != step { @touched_steps.push(step) }
 }
 
 // Goes on to the next landing, and returns false if the walk ends first.

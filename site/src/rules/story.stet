@@ -1,0 +1,46 @@
+// The story of a walk, told as the name that its gait had at each print.
+import ./gait { Gait, looks_scrambled }
+import ./session { Session }
+
+const longest_tumble = 12
+
+// A scramble before a tumble isn't a Gait, since it can only be told afterward, and is never cast.
+pub type Name = gait(Gait) | before_tumble
+
+// Neighboring prints with one name, from the number of the first to that of the last.
+pub data Stretch { key first: Int, last: Int, name: Name }
+
+// How many of the closing prints are the scramble before a tumble.
+fn tumble_length(session: Session) -> Size {
+  if session.walk.fall() is none or not looks_scrambled(session.walk.trackway.prints) { return 0 }
+  var length = 0
+  while length < min(longest_tumble, session.marks.size) {
+    if session.marks[session.marks.size - 1 - length].gait is not :settling | :scramble { break }
+    length += 1
+  }
+
+  length
+}
+
+pub fn name_at(session: Session, number: Int) -> Name {
+  require 1 <= number <= session.marks.size
+
+  // The count is tested first, so that a long walk's strides aren't read again for every print.
+  later = session.marks.size - number
+  if later < longest_tumble and later < tumble_length(session) { return :before_tumble }
+  :gait(session.marks[number - 1].gait)
+}
+
+pub fn stretches(session: Session) -> List<Stretch> {
+  var all = List<Stretch>()
+  for number in 1..=session.marks.size {
+    name = name_at(session, number)
+    if all.last()?.name == name {
+      all[all.size - 1].last = number
+    } else {
+      all.push(Stretch { first: number, last: number, name })
+    }
+  }
+
+  all
+}
