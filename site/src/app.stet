@@ -23,7 +23,7 @@ view Page() {
     <div class="theater">
       <Stage/>
       <Toolbar/>
-      <TracksPanel key={play.walks_begun}/>
+      <TracksPanel/>
     </div>
     <div class="bench">
       <SkeletonPanel/>

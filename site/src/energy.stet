@@ -4,7 +4,7 @@ import ./play
 data Entry { key name: Literal, label: Text, microjoules: Int }
 
 pub view EnergyPanel() {
-  live toy = play.current.walk.toy
+  live toy = play.shown.walk.toy
   live sources: List<Entry> = [
     Entry { name: "hand", label: "From your hand", microjoules: @toy.from_hand },
     Entry { name: "slope", label: "From the slope", microjoules: @toy.from_slope },

@@ -32,3 +32,17 @@ pub fn numbers_in(text: Str) -> List<F64> {
   spaced = text.replace("(", " ").replace(")", " ").replace(",", " ")
   spaced.words().list().filter_map(word => word.to_float())
 }
+
+pub fn look_at(tab: BrowserTab, print: Int) { tab.type("Look back", "{print}") }
+pub fn look_at_now(tab: BrowserTab) { look_at(tab, print_count(tab) + 1) }
+
+// Nudges it at this tilt, in tenths of a degree, and waits for the nosedive.
+pub fn topple(tab: BrowserTab, tilt: Int) {
+  tab.type("Tilt", "{tilt}")
+  tab.press("n")
+  wait_for_nosedive(tab)
+}
+
+pub fn wait_for_nosedive(tab: BrowserTab) {
+  expect becomes_true(60s, () => verdict(tab) == "Nosedive!")
+}

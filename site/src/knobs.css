@@ -18,6 +18,8 @@ input {
   cursor: grab;
 }
 
+input:disabled { opacity: 0.5; cursor: not-allowed }
+
 input::-webkit-slider-thumb {
   appearance: none;
   width: 16px;

@@ -33,7 +33,11 @@ pub view SkeletonPanel() {
   <section class="panel">
     <header>
       <h2>"The skeleton"</h2>
-      <button class="link" disabled={play.current.wanted == Setup {}} on.click={play.reset_knobs()}>
+      <button
+        class="link"
+        disabled={play.is_looking or play.current.wanted == Setup {}}
+        on.click={play.reset_knobs()}
+      >
         "Reset all"
       </button>
     </header>
@@ -44,7 +48,7 @@ pub view SkeletonPanel() {
 }
 
 view Slider(knob: Knob) {
-  live wanted = play.current.wanted.get(knob)
+  live wanted = play.shown.wanted.get(knob)
 
   <div class="slider knob-{knob.name}">
     <label for="knob-{knob.name}">{label_of(knob)}</label>
@@ -56,6 +60,7 @@ view Slider(knob: Knob) {
       max={knob.most}
       value={@wanted}
       aria-valuetext={describe(knob, @wanted)}
+      disabled={play.is_looking}
       on.input={play.turn(knob, value)}
     />
   </div>

@@ -18,7 +18,14 @@ pub table Pace | label: Str | rate: F64 {
 pub var current = first_session()
 pub var pace = Pace.normal
 pub var is_paused = false
-pub var walks_begun = 0
+
+// The number of the print that's being looked at. It's none for "Now".
+pub var looking_at: Int? = none
+
+pub live is_looking = @looking_at is not none
+
+// What the stage, the sliders and the figures show.
+pub live shown = if @looking_at is some(number) { @current.as_at(number) } else { @current }
 
 pub live print_count = @current.walk.trackway.prints.size
 pub live reading = read_gait(@current.walk.trackway.prints, @current.walk.touched_at)
@@ -36,8 +43,20 @@ pub fn retrace(cast: Cast) {
 }
 
 fn note_new_walk() {
-  @walks_begun += 1
+  @looking_at = none
   @is_paused = false
+}
+
+// The place after the last print is "Now".
+pub fn look_at(place: Int) {
+  if place > @print_count {
+    @looking_at = none
+    return
+  }
+
+  @looking_at = place
+  @is_paused = @current.is_walking()
+  quiver.stop()
 }
 
 // Flicking a toy that hasn't set off yet is one more way to nudge it.
@@ -45,6 +64,7 @@ pub fn flick(impulse: F64) {
   claim if old @current.walk.trackway.prints.size > 0 { nudge never called }
   claim retrace never called and tilt_for never called
 
+  if @is_looking { return }
   if @current.has_started { @current.flick(impulse) } else { nudge() }
   @is_paused = false
   quiver()
@@ -59,18 +79,21 @@ pub action quiver() {
 
 // Where a knob has been put, if the toy hasn't caught up with it yet.
 pub fn target_of(knob: Knob) -> Int? {
-  wanted = @current.wanted.get(knob)
-  if wanted == @current.walk.setup().get(knob) { none } else { wanted }
+  wanted = @shown.wanted.get(knob)
+  if wanted == @shown.walk.setup().get(knob) { none } else { wanted }
 }
 
 pub fn turn(knob: Knob, value: Int) {
   claim @current.walk.trackway == old @current.walk.trackway
-  claim @current.wanted.get(knob) == value.clamp(knob.least, knob.most)
+  claim if @looking_at is none {
+    @current.wanted.get(knob) == value.clamp(knob.least, knob.most)
+  }
 
-  @current.turn(knob, value)
+  if not @is_looking { @current.turn(knob, value) }
 }
 
 pub fn tilt_for(gait: Gait, slope: Slope) {
+  if @is_looking { return }
   has_restarted = @current.tilt_for(gait, slope)
   if has_restarted {
     note_new_walk()
@@ -83,7 +106,12 @@ pub fn reset_knobs() {
 }
 
 pub fn set_pace(chosen: Pace) { @pace = chosen }
-pub fn toggle_pause() { @is_paused = @current.is_walking() and not @is_paused }
+
+pub fn toggle_pause() {
+  if not @current.is_walking() { return }
+  @is_paused = not @is_paused
+  @looking_at = none
+}
 
 task keep_time {
   run while @current.is_walking() and not @is_paused

@@ -30,7 +30,7 @@ pub view Rhythm(last_shown: Int) {
   live prints = latest(play.current.walk.trackway.prints[..last_shown], most_strides).list()
   live scale = scale_for(@prints)
   live points = @prints.map(print => "{x_of(last_shown - print.number)},{@scale.y(print.stride)}")
-  live is_live = last_shown == play.print_count and play.current.is_walking()
+  live is_live = not play.is_looking and play.current.is_walking()
   live evidence = if @is_live {
     play.reading.period.map(period => strides_needed(period))
   } else {

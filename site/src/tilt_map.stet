@@ -14,7 +14,7 @@ const ceiling_y = 16.0
 var outcomes: List<Outcome> = []
 var is_stale = false
 
-live skeleton = Setup { ..play.current.wanted, slope: 0 }
+live skeleton = Setup { ..play.shown.wanted, slope: 0 }
 live is_complete = @outcomes.size > Knob.slope.most and not @is_stale
 live longest_stride = @outcomes.flat_map(outcome => outcome.strides).max() else 0
 live top_stride = max(@longest_stride.ceil_div(50) * 50, 300)
@@ -57,7 +57,7 @@ pub view TiltMap() {
       <path class="grid" d="M6 {y_of(stride)} H294"/>
       <text x="6" y={y_of(stride) - 4.0}>"{stride} mm"</text>
     }
-    <path class="marker" d="M {x_of(play.current.wanted.slope)} 0 V142"/>
+    <path class="marker" d="M {x_of(play.shown.wanted.slope)} 0 V142"/>
     for outcome in @outcomes { <Column outcome={outcome}/> }
   </svg>
   <div class="shortcuts">
@@ -89,7 +89,7 @@ view Shortcut(gait: Gait) {
     class="small"
     data-gait={gait.name}
     aria-label="Tilt for a {gait.name}"
-    disabled={@slope is none}
+    disabled={play.is_looking or @slope is none}
     on.click={if @slope is some(slope) { play.tilt_for(gait, slope) }}
   >
     {words.gait_name(gait)}

@@ -1,6 +1,7 @@
 import test_tabs { BrowserTab, becomes_true, css, wait }
 import ./helpers {
-  attribute, numbers_in, open_toy, print_count, verdict, verdict_detail, wait_for_print,
+  attribute, look_at_now, numbers_in, open_toy, print_count, verdict, verdict_detail,
+  wait_for_print,
 }
 
 with test_tabs
@@ -85,6 +86,7 @@ test "a paused toy counts as walking, and stays paused unless it's nudged" {
   wait(12s)
   tab.click("Pause")
   tab.type("Look back", "3")
+  look_at_now(tab)
   tab.click("Tilt for a waddle")
   expect tab.is_visible("Resume") and not tab.is_visible(notice) and print_count(tab) > 20
   tab.click("Tilt for a limp")

@@ -37,7 +37,7 @@ pub view Toolbar() {
       <kbd aria-hidden="true">"N"</kbd>
     </button>
     <button
-      disabled={play.current.walk.ending is not none}
+      disabled={play.is_looking or play.current.walk.ending is not none}
       aria-keyshortcuts="F"
       on.click={play.flick(play.light_flick)}
     >

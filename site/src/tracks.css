@@ -1,6 +1,4 @@
 .tally { flex: 1; white-space: nowrap }
-label { display: flex; gap: 0.6rem; align-items: center; align-self: center; font-weight: normal; white-space: nowrap }
-input { width: 11rem; min-height: 0 }
 
 .slab {
   position: relative;

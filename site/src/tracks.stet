@@ -1,4 +1,5 @@
 // The trackway seen from above, which can be wound back to the first print.
+import ./look_back { LookBack }
 import ./play
 import ./rhythm { Rhythm }
 import ./stage/ramp { lane, print_outline }
@@ -11,14 +12,10 @@ const ahead = 700
 const label_width = 130
 
 pub view TracksPanel() {
-  // This is none while the view follows the dinosaur.
-  var wound_back_to: Int? = none
-
-  live last_shown = min(@wound_back_to else play.print_count, play.print_count)
-  live place = if @wound_back_to is none {
-    play.current.walk.toy.walker.hip().x * 1000.0
+  live place = if play.is_looking {
+    F64(play.shown.walk.trackway.length())
   } else {
-    F64(play.current.walk.trackway.prints[..@last_shown].last()?.at else 0)
+    play.current.walk.toy.walker.hip().x * 1000.0
   }
 
   <section class="panel tracks">
@@ -28,20 +25,10 @@ pub view TracksPanel() {
         "{play.print_count.with_noun("print", "prints")} over "
         "{(F64(play.current.walk.trackway.length()) / 1000.0).to_fixed(1)} m"
       </p>
-      <label class="note">
-        "Look back"
-        <input
-          type="range"
-          min="1"
-          max={max(play.print_count, 1)}
-          value={@last_shown}
-          disabled={play.print_count < 2}
-          on.input={@wound_back_to = if value < play.print_count { value } else { none }}
-        />
-      </label>
     </header>
+    <LookBack/>
     <Slab place={@place}/>
-    <Rhythm last_shown={@last_shown}/>
+    <Rhythm last_shown={play.looking_at else play.print_count}/>
   </section>
 }
 
@@ -74,7 +61,7 @@ view Slab(place: F64) {
             }
           </g>
         }
-        if play.current.walk.crash_site() is some(site) { <Dent at={site * 1000.0}/> }
+        if play.shown.walk.crash_site() is some(site) { <Dent at={site * 1000.0}/> }
       </g>
     </svg>
     if not play.current.has_started { <p>"Fresh clay. Every footfall will stamp it."</p> }

@@ -118,7 +118,7 @@ test "at any width from 320 px, the shaded strides are all in sight, and the axi
   }
 }
 
-test "looking back stays put while it walks on, and a new walk follows the dinosaur again" {
+test "looking back winds the clay and the chart, and a new walk follows the dinosaur again" {
   tab = open_toy()
   expect tab.is_disabled("Look back")
   tab.click("Nudge")

@@ -7,6 +7,11 @@ const longest_tumble = 12
 // A scramble before a tumble isn't a Gait, since it can only be told afterward, and is never cast.
 pub type Name = gait(Gait) | before_tumble
 
+// The gait whose color goes with this name.
+pub fn Name.tone(self) -> Gait {
+  if self is :gait(gait) { gait } else { :scramble }
+}
+
 // Neighboring prints with one name, from the number of the first to that of the last.
 pub data Stretch { key first: Int, last: Int, name: Name }
 

@@ -23,6 +23,7 @@ pub live tail_pull = if @hold is some(hold) and hold.part == :tail {
 }
 
 fn grab(part: Part, event: PointerEvent) {
+  if play.is_looking { return }
   if event.button != 0 or (@hold is some(hold) and hold.pointer != event.id) { return }
   @hold = Hold {
     part,
@@ -74,10 +75,18 @@ task cancel_on_blur {
   }
 }
 
+// A second finger, or a key, can look back in the middle of a drag.
+task cancel_on_looking {
+  run while play.is_looking
+
+  cancel()
+}
+
 // Something to take hold of. Its empty handler keeps the pointer's moves coming to the stage.
 pub view Grip(part: Part, children: view()) {
   <g
     class="grip"
+    class.disabled={play.is_looking}
     class.held={@held_part == part}
     on.pointerdown={grab(part, event)}
     on.pointermove={}

@@ -1,5 +1,5 @@
 import test_tabs { BrowserTab, becomes_true, css, wait }
-import ../helpers { attribute, numbers_in, open_toy, verdict }
+import ../helpers { attribute, look_at, look_at_now, numbers_in, open_toy, verdict }
 
 with test_tabs
 
@@ -140,4 +140,26 @@ test "the lightest and the hardest pull, up or down, each have a key that does t
 
     expect pitches[0] == pitches[1]
   }
+}
+
+test "no part can be dragged while looking back, even one that was already held" {
+  set_time_limit(120s)
+  tab = open_toy()
+  tab.click("Nudge")
+  wait(2s)
+  look_at(tab, 2)
+  for part in [".handle", ".right .weight", ".tail-tip"] {
+    pull(tab, part, 0.0, 60.0)
+    expect tab.count(css(".held")) == 0
+    tab.pointer_up()
+  }
+
+  look_at_now(tab)
+  expect tab.value("Tilt") == "44" and tab.value("Right leg's weight") == "170"
+  pull(tab, ".tail-tip", 0.0, 200.0)
+  expect tab.count(css(".held")) == 1
+  tab.press_in("Look back", "left")
+  expect tab.count(css(".held")) == 0
+  tab.pointer_up()
+  expect tab.is_visible("Resume")
 }

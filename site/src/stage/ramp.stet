@@ -15,7 +15,7 @@ pub fn lane(leg: Leg) -> F64 {
 // `travel` is how far down the ramp the hip is.
 pub view Ramp(travel: F64) {
   live meter = (travel / 1000.0).floor().to_int_clamped()
-  live prints = play.current.walk.trackway.between((@meter - 2) * 1000, (@meter + 2) * 1000).list()
+  live prints = play.shown.walk.trackway.between((@meter - 2) * 1000, (@meter + 2) * 1000).list()
 
   <g transform="translate({-travel})">
     for mark in @meter - 1..=@meter + 2 { <Trestle meter={mark}/> }
@@ -48,14 +48,14 @@ view Handle() {
     </Grip>
   </g>
   if play.target_of(:slope) is some(slope) {
-    turn = F64(slope - play.current.walk.setup().slope) / 10.0
+    turn = F64(slope - play.shown.walk.setup().slope) / 10.0
     <circle class="target" transform="rotate({turn}) {handle_place}" r="46"/>
   }
 }
 
 // A trestle stands upright, however the ramp is tilted.
 view Trestle(meter: Int) {
-  live tilt = play.current.walk.setup().slope_degrees()
+  live tilt = play.shown.walk.setup().slope_degrees()
 
   <path
     class="trestle"

@@ -15,7 +15,7 @@ const center_x = 1300.0
 const center_y = 765.0
 
 pub view Stage() {
-  live walker = play.current.walk.toy.walker
+  live walker = play.shown.walk.toy.walker
   live travel = @walker.hip().x * 1000.0
 
   <div class="stage" id="stage">
@@ -35,7 +35,7 @@ pub view Stage() {
         transform="translate({center_x} {center_y}) rotate({@walker.setup.slope_degrees()})"
       >
         <Ramp travel={@travel}/>
-        <Skeleton walker={@walker} has_fallen={play.current.walk.fall() is not none}/>
+        <Skeleton walker={@walker} has_fallen={play.shown.walk.fall() is not none}/>
         if not play.current.has_started { <Hints/> }
       </g>
     </svg>

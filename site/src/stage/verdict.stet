@@ -2,8 +2,11 @@
 import ../play
 import ../rules/gait { Reading, shortest_full_stride }
 import ../rules/session { Session }
+import ../rules/story { name_at }
 import ../rules/trackway { Print, latest }
 import ../words
+
+data Caption { title: Text, detail: Text, tone: Text }
 
 fn title(session: Session, reading: Reading) -> Text {
   if not session.has_started { return "Give it a nudge" }
@@ -39,10 +42,23 @@ fn gait_detail(prints: [Print], reading: Reading) -> Text {
 }
 
 pub view Verdict() {
-  live tone = if play.current.is_walking() { play.reading.gait.name } else { "none" }
+  live caption = if play.looking_at is some(number) {
+    name = name_at(play.current, number)
+    Caption {
+      title: words.story_name(name),
+      detail: "{words.print_of(number, play.print_count)}.",
+      tone: name.tone().name,
+    }
+  } else {
+    Caption {
+      title: title(play.current, play.reading),
+      detail: detail(play.current, play.reading),
+      tone: if play.current.is_walking() { play.reading.gait.name } else { "none" },
+    }
+  }
 
-  <div class="verdict" data-gait={@tone}>
-    <h2 aria-live="polite">{title(play.current, play.reading)}</h2>
-    <p>{detail(play.current, play.reading)}</p>
+  <div class="verdict" data-gait={@caption.tone}>
+    <h2 aria-live="polite">{@caption.title}</h2>
+    <p>{@caption.detail}</p>
   </div>
 }

@@ -1,0 +1,123 @@
+import test_tabs { BrowserTab, becomes_true, css, wait }
+import ./helpers {
+  attribute, look_at, look_at_now, numbers_in, open_toy, print_count, topple, verdict,
+  verdict_detail, wait_for_print,
+}
+
+with test_tabs
+
+const sliders = [
+  "Left leg's weight", "Right leg's weight", "Curve of the feet", "Tail's bead", "Tilt",
+]
+
+fn joules(tab: BrowserTab) -> List<Text> { tab.texts(css(".energy dd")) }
+
+// Where the ramp and each part of the toy are drawn.
+fn pose(tab: BrowserTab) -> List<Text> {
+  ["#tilt", "#ground", "#hip", "#body", ".leg.left", ".leg.right", ".left .weight", ".bead"].map(
+    part => attribute(tab, part, "transform")
+  )
+}
+
+test "after a fall, a print shows the toy and its energy as they were, and Now is the fall again" {
+  set_time_limit(120s)
+  tab = open_toy()
+  topple(tab, 73)
+  (fallen, screen) = (pose(tab), tab.screen())
+  look_at(tab, 15)
+  expect (verdict(tab), verdict_detail(tab)) == ("Scramble before the tumble", "Print 15 of 22.")
+  expect tab.attribute("Look back", "aria-valuetext") == "Print 15 of 22"
+  expect joules(tab) == ["3.7 J", "8.9 J", "3.7 J", "8.9 J"]
+  expect numbers_in(attribute(tab, "#body", "transform"))[0].abs() < 1.0
+  expect tab.count(css(".dent")) == 0 and tab.count(css(".dazed")) == 0
+  expect attribute(tab, ".stage .print:last-child", "transform")
+    .starts_with("translate({numbers_in(attribute(tab, "#print-15", "transform"))[0].to_fixed(0)} ")
+  expect tab.texts(css(".tally")) == ["22 prints over 8.4 m"]
+  for key in ["f", "p"] { tab.press(key) }
+  expect verdict_detail(tab) == "Print 15 of 22."
+  look_at(tab, 10)
+  expect verdict(tab) == "Finding its feet"
+  look_at(tab, 22)
+  expect verdict_detail(tab) == "Print 22 of 22."
+
+  look_at_now(tab)
+  expect verdict(tab) == "Nosedive!" and joules(tab) == ["3.7 J", "13.8 J", "1.4 J", "16.0 J"]
+  expect tab.attribute("Look back", "aria-valuetext") == "Now"
+  expect tab.count(css(".dent")) == 1 and pose(tab) == fallen and tab.screen() == screen
+}
+
+test "looking pauses the toy, Now is where it was, and Resume walks on from there" {
+  set_time_limit(120s)
+  tab = open_toy()
+  tab.click("Nudge")
+  wait_for_print(tab, 12)
+  (left_at, tally) = (pose(tab), tab.texts(css(".tally")))
+  look_at(tab, 5)
+  wait(5s)
+  expect tab.texts(css(".tally")) == tally and pose(tab) != left_at
+  look_at_now(tab)
+  wait(1s)
+  expect pose(tab) == left_at and tab.is_visible("Resume")
+  look_at(tab, 5)
+  tab.click("Resume")
+  expect pose(tab) == left_at and verdict(tab) == "Waddle" and print_count(tab) == 12
+  wait_for_print(tab, 13)
+  expect tab.value("Look back") == "14"
+}
+
+test "the first print can be looked at as soon as it lands" {
+  tab = open_toy()
+  tab.click("Nudge")
+  expect tab.is_disabled("Look back")
+  wait_for_print(tab, 1)
+  expect tab.value("Look back") == "2" and tab.attribute("Look back", "max") == "2"
+  look_at(tab, 1)
+  expect (verdict(tab), verdict_detail(tab)) == ("Finding its feet", "Print 1 of 1.")
+}
+
+test "the sliders and the map are for the print, and nothing can touch the toy meanwhile" {
+  set_time_limit(120s)
+  tab = open_toy()
+  tab.click("Nudge")
+  wait_for_print(tab, 8)
+  tab.type("Left leg's weight", "260")
+  tab.type("Tilt", "45")
+  wait_for_print(tab, 14)
+  tab.click("Pause")
+  (left_at, screen) = (pose(tab), tab.screen())
+  expect attribute(tab, "#tilt-44", "data-gait") == "limp"
+
+  look_at(tab, 9)
+  expect tab.value("Left leg's weight") == "260" and tab.count(css(".stage .target")) == 1
+  look_at(tab, 8)
+  wait(1s)
+  expect tab.value("Left leg's weight") == "170" and tab.value("Tilt") == "44"
+  expect tab.count(css(".stage .target")) == 0
+    and attribute(tab, "#tilt-44", "data-gait") == "waddle"
+  for slider in sliders { expect tab.is_disabled(slider) }
+  for button in ["Reset all", "Flick the tail", "Tilt for a waddle", "Tilt for a jig"] {
+    expect tab.is_disabled(button)
+  }
+
+  for key in ["f", "shift+f", "d", "shift+d"] { tab.press(key) }
+  wait(1s)
+  expect verdict_detail(tab) == "Print 8 of 14."
+  look_at_now(tab)
+  wait(1s)
+  expect pose(tab) == left_at and tab.screen() == screen
+}
+
+test "a nudge or a cast that's set up while looking begins a new story" {
+  set_time_limit(120s)
+  tab = open_toy()
+  tab.click("Fast")
+  tab.click("Nudge")
+  expect becomes_true(10s, () => tab.is_visible("Set up the waddle again"))
+  tab.type("Tilt", "50")
+  look_at(tab, 3)
+  (button, tilt) = each(("Nudge from the top", "50"), ("Set up the waddle again", "44"))
+  tab.click(button)
+  expect print_count(tab) == 0 and tab.value("Tilt") == tilt and not tab.is_disabled("Tilt")
+  wait(1s)
+  expect print_count(tab) > 3 and tab.attribute("Look back", "aria-valuetext") == "Now"
+}
