@@ -46,3 +46,8 @@ pub fn topple(tab: BrowserTab, tilt: Int) {
 pub fn wait_for_nosedive(tab: BrowserTab) {
   expect becomes_true(60s, () => verdict(tab) == "Nosedive!")
 }
+
+pub fn go_back_to(tab: BrowserTab, print: Int) {
+  look_at(tab, print)
+  tab.click("Go back to here")
+}

@@ -1,6 +1,26 @@
-// The controls for looking at an earlier print.
+// The controls for looking at an earlier print, and for going back to it.
+import icons { Icon }
 import ./play
 import ./words
+
+fn go_back() {
+  play.go_back()
+
+  // The button is about to be disabled, which would lose the focus.
+  Window.focus("look-back")
+}
+
+pub view GoBackButton() {
+  <button
+    class="small"
+    class.primary={play.is_looking}
+    disabled={not play.is_looking}
+    on.click={go_back()}
+  >
+    <Icon name={icons.rotate_ccw}/>
+    "Go back to here"
+  </button>
+}
 
 pub view LookBack() {
   live now = play.print_count + 1

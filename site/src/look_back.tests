@@ -1,7 +1,7 @@
 import test_tabs { BrowserTab, becomes_true, css, wait }
 import ./helpers {
-  attribute, look_at, look_at_now, numbers_in, open_toy, print_count, topple, verdict,
-  verdict_detail, wait_for_print,
+  attribute, look_at, look_at_now, numbers_in, open_toy, print_count, strides_shown, topple,
+  go_back_to, wait_for_nosedive, verdict, verdict_detail, wait_for_print,
 }
 
 with test_tabs
@@ -120,4 +120,128 @@ test "a nudge or a cast that's set up while looking begins a new story" {
   expect print_count(tab) == 0 and tab.value("Tilt") == tilt and not tab.is_disabled("Tilt")
   wait(1s)
   expect print_count(tab) > 3 and tab.attribute("Look back", "aria-valuetext") == "Now"
+}
+
+// Each stride up to this print, worked out from where the slab has the prints as it's wound back.
+fn strides_up_to(tab: BrowserTab, last: Int) -> List<F64> {
+  var strides = List<F64>(), behind = 0.0
+  for number in 1..=last {
+    if tab.count(css("#print-{number}")) == 0 { look_at(tab, min(number + 8, last)) }
+    at = numbers_in(attribute(tab, "#print-{number}", "transform"))[0]
+    strides.push(at - behind)
+    behind = at
+  }
+
+  strides
+}
+
+test "after a fall it can be taken back, to fall the same way, or to be saved by a tilt" {
+  set_time_limit(120s)
+  tab = open_toy()
+  topple(tab, 73)
+  expect tab.is_disabled("Go back to here")
+  go_back_to(tab, 15)
+  expect tab.texts(css(".tally")) == ["15 prints over 5.8 m"] and verdict(tab) == "Finding its feet"
+  expect joules(tab) == ["3.7 J", "8.9 J", "3.7 J", "8.9 J"] and tab.count(css(".dent")) == 0
+  expect tab.is_focused("Look back") and tab.is_disabled("Go back to here")
+  wait(1s)
+  expect print_count(tab) == 15
+  tab.click("Resume")
+  wait_for_nosedive(tab)
+  expect verdict_detail(tab).starts_with("After 22 steps,")
+  expect strides_up_to(tab, 22)[15..] == [411.0, 364.0, 412.0, 335.0, 395.0, 427.0, 247.0]
+
+  go_back_to(tab, 18)
+  tab.press("f")
+  wait_for_nosedive(tab)
+  expect verdict_detail(tab).starts_with("After 51 steps,")
+
+  go_back_to(tab, 10)
+  tab.type("Tilt", "64")
+  tab.click("Resume")
+  wait_for_print(tab, 60)
+  expect verdict_detail(tab) == "A long step of 383 mm, then a short one of 353 mm."
+  expect strides_up_to(tab, 10)
+    == [407.0, 382.0, 393.0, 374.0, 405.0, 348.0, 410.0, 372.0, 407.0, 343.0]
+}
+
+test "a knob that was on its way carries on, and one that was turned later is forgotten" {
+  set_time_limit(120s)
+  tab = open_toy()
+  tab.click("Nudge")
+  wait_for_print(tab, 25)
+  go_back_to(tab, 20)
+  tab.type("Tilt", "64")
+  tab.click("Resume")
+  wait_for_print(tab, 60)
+  strides = strides_up_to(tab, 60)
+
+  go_back_to(tab, 21)
+  expect tab.value("Tilt") == "64"
+  expect [5.1, 5.2].has(numbers_in(attribute(tab, "#tilt", "transform"))[2])
+  tab.click("Resume")
+  wait_for_print(tab, 60)
+  expect strides_up_to(tab, 60) == strides
+
+  go_back_to(tab, 20)
+  expect tab.value("Tilt") == "44"
+  tab.click("Resume")
+  wait_for_print(tab, 30)
+  expect verdict_detail(tab) == "Steady steps of 323 mm."
+}
+
+test "going back isn't a touch, so a scramble is still a scramble" {
+  set_time_limit(120s)
+  tab = open_toy()
+  tab.type("Tilt", "71")
+  tab.click("Nudge")
+  wait_for_print(tab, 40)
+  tab.click("Pause")
+  go_back_to(tab, 30)
+  expect verdict(tab) == "Scramble"
+  tab.click("Resume")
+  for number in 31..=40 {
+    wait_for_print(tab, number)
+    expect verdict(tab) == "Scramble"
+  }
+}
+
+test "going back keeps the casts and the speed, and works in a walk that began from a cast" {
+  set_time_limit(120s)
+  tab = open_toy()
+  tab.click("Fast")
+  tab.click("Nudge")
+  expect becomes_true(10s, () => tab.is_visible("Set up the waddle again"))
+  go_back_to(tab, 3)
+  expect tab.has_text(css(".cabinet"), "1 of 5 found") and verdict(tab) == "Finding its feet"
+  expect tab.attribute("Fast", "aria-pressed") == "true"
+
+  tab.click("Normal")
+  tab.click("Set up the waddle again")
+  wait_for_print(tab, 12)
+  strides = strides_shown(tab)
+  go_back_to(tab, 5)
+  tab.click("Resume")
+  wait_for_print(tab, 12)
+  expect strides_shown(tab) == strides and strides.size == 12
+
+  tab.reload()
+  expect print_count(tab) == 0 and tab.has_text(css(".cabinet"), "1 of 5 found")
+}
+
+test "the steps since the last touch count toward a cast as they did then" {
+  set_time_limit(120s)
+  tab = open_toy()
+  tab.click("Nudge")
+  wait_for_print(tab, 5)
+  tab.type("Tail's bead", "241")
+  wait_for_print(tab, 18)
+  tab.press("f")
+  wait_for_print(tab, 19)
+  go_back_to(tab, 17)
+  tab.click("Resume")
+  wait_for_print(tab, 20)
+  expect tab.has_text(css(".cabinet"), "0 of 5 found")
+  wait_for_print(tab, 21)
+  expect tab.has_text(css(".cabinet"), "1 of 5 found")
 }

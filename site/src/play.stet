@@ -59,6 +59,14 @@ pub fn look_at(place: Int) {
   quiver.stop()
 }
 
+// Makes the print that's being looked at the present.
+pub fn go_back() {
+  number = @looking_at else return
+  @current = @current.as_at(number)
+  @looking_at = none
+  @is_paused = @current.is_walking()
+}
+
 // Flicking a toy that hasn't set off yet is one more way to nudge it.
 pub fn flick(impulse: F64) {
   claim if old @current.walk.trackway.prints.size > 0 { nudge never called }
