@@ -1,4 +1,6 @@
+import widgets/floating
 import widgets/toasts
+import widgets/tooltips
 import ./cabinet { Cabinet }
 import ./energy { EnergyPanel }
 import ./knobs { RampPanel, SkeletonPanel }
@@ -32,5 +34,6 @@ view Page() {
     </div>
     <Cabinet/>
     <toasts.ToastList/>
+    <tooltips.Tooltips placement={floating.Placement { side: :top, align: :center }}/>
   </main>
 }

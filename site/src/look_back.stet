@@ -1,6 +1,7 @@
 // The controls for looking at an earlier print, and for going back to it.
 import icons { Icon }
 import ./play
+import ./strip { Strip }
 import ./words
 
 fn go_back() {
@@ -27,6 +28,7 @@ pub view LookBack() {
   live place = play.looking_at else @now
 
   <div class="look-back">
+    <Strip/>
     <label class="note" for="look-back">"Look back"</label>
     <input
       type="range"

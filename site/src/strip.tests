@@ -1,0 +1,95 @@
+import test_tabs { BrowserTab, css, role, wait }
+import ./helpers {
+  attribute, go_back_to, look_at, open_toy, topple, verdict, verdict_detail, wait_for_nosedive,
+  wait_for_print,
+}
+
+with test_tabs
+
+fn labels(tab: BrowserTab) -> List<Text> {
+  List.filled_by(tab.count(css(".stretch")), i => tab.name_of(css(".stretch:nth-of-type({i + 1})")))
+}
+
+fn notches(tab: BrowserTab) -> List<Text> {
+  List.filled_by(tab.count(css(".notch")), i => tab.name_of(css(".notch:nth-of-type({i + 1})")))
+}
+
+test "a fall's scramble stands out, and is gone once the walk is taken back" {
+  set_time_limit(120s)
+  tab = open_toy()
+  expect labels(tab) == []
+  topple(tab, 73)
+  story: List<Text> = [
+    "Finding its feet, prints 1 to 10",
+    "Scramble before the tumble, prints 11 to 22",
+  ]
+  expect labels(tab) == story and notches(tab) == []
+  expect tab.name_of(css(".tumble")) == story[1] and tab.has_text(css(".cabinet"), "0 of 5 found")
+  tab.hover(story[0])
+  wait(1s)
+  expect tab.texts(role(:tooltip)) == [story[0]]
+
+  tab.click(story[1])
+  expect verdict_detail(tab) == "Print 11 of 22." and labels(tab) == story
+  go_back_to(tab, 18)
+  expect labels(tab) == ["Finding its feet, prints 1 to 18"] and tab.count(css(".tumble")) == 0
+  tab.press("f")
+  wait_for_nosedive(tab)
+  expect notches(tab) == ["Touched in step 19"]
+  go_back_to(tab, 15)
+  expect labels(tab) == ["Finding its feet, prints 1 to 15"] and notches(tab) == []
+}
+
+test "each step in which a knob was moving has a notch, until it's taken back" {
+  set_time_limit(120s)
+  tab = open_toy()
+  tab.click("Flick the tail")
+  wait_for_print(tab, 25)
+  go_back_to(tab, 20)
+  expect labels(tab) == ["Finding its feet, prints 1 to 9", "Waddle, prints 10 to 20"]
+  expect attribute(tab, ".stretch:nth-of-type(2)", "data-gait") == "waddle"
+  tab.type("Tilt", "64")
+  tab.click("Resume")
+  wait_for_print(tab, 30)
+  look_at(tab, 5)
+  expect notches(tab) == ["Touched in step 21", "Touched in step 22", "Touched in step 23"]
+  go_back_to(tab, 21)
+  expect notches(tab) == ["Touched in step 21"]
+  go_back_to(tab, 20)
+  expect notches(tab) == []
+}
+
+test "a name that lasts for one print is a stretch too, which the keys can reach" {
+  set_time_limit(120s)
+  tab = open_toy()
+  tab.type("Tilt", "71")
+  tab.click("Nudge")
+  wait_for_print(tab, 40)
+  tab.click("Pause")
+  expect labels(tab)
+    == ["Finding its feet, prints 1 to 23", "Limp, print 24", "Scramble, prints 25 to 40"]
+  expect tab.name_of(css(`.stretch[tabindex="0"]`)) == "Scramble, prints 25 to 40"
+  tab.press_in("Scramble, prints 25 to 40", "left")
+  expect tab.is_focused(role(:button, "Limp, print 24"))
+  tab.press("enter")
+  expect (verdict(tab), verdict_detail(tab)) == ("Limp", "Print 24 of 40.")
+}
+
+test "only the last twelve prints of a scramble are renamed, and dwindling ones aren't" {
+  set_time_limit(120s)
+  tab = open_toy()
+  topple(tab, 72)
+  expect labels(tab) == [
+    "Finding its feet, prints 1 to 23",
+    "Scramble, prints 24 to 37",
+    "Scramble before the tumble, prints 38 to 49",
+  ]
+
+  tab.type("Left leg's weight", "215")
+  tab.type("Right leg's weight", "103")
+  tab.type("Curve of the feet", "91")
+  tab.type("Tail's bead", "183")
+  expect notches(tab) == []
+  topple(tab, 2)
+  expect labels(tab) == ["Finding its feet, prints 1 to 6"]
+}
