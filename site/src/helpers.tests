@@ -11,7 +11,8 @@ pub fn verdict(tab: BrowserTab) -> Text { tab.texts(css(".verdict h2"))[0] }
 pub fn verdict_detail(tab: BrowserTab) -> Text { tab.texts(css(".verdict p"))[0] }
 
 pub fn print_count(tab: BrowserTab) -> Int {
-  tab.texts(css(".tally"))[0].cut(' ').0.to_int() else panic("the tally has no count")
+  tab.texts(css(".tally"))[0].cut(' ').0.replace(",", "").to_int()
+    else panic("the tally has no count")
 }
 
 // At the normal speed, a frame is too short for two prints.

@@ -11,18 +11,6 @@ fn go_back() {
   Window.focus("look-back")
 }
 
-pub view GoBackButton() {
-  <button
-    class="small"
-    class.primary={play.is_looking}
-    disabled={not play.is_looking}
-    on.click={go_back()}
-  >
-    <Icon name={icons.rotate_ccw}/>
-    "Go back to here"
-  </button>
-}
-
 pub view LookBack() {
   live now = play.print_count + 1
   live place = play.looking_at else @now
@@ -43,5 +31,14 @@ pub view LookBack() {
       on.input={play.look_at(value)}
     />
     <span class="note" aria-hidden="true">"Now"</span>
+    <button
+      class="small"
+      class.primary={play.is_looking}
+      disabled={not play.is_looking}
+      on.click={go_back()}
+    >
+      <Icon name={icons.rotate_ccw}/>
+      "Go back to here"
+    </button>
   </div>
 }

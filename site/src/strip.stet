@@ -8,9 +8,9 @@ live all = stretches(play.current)
 live touched_steps = play.current.walk.touched_steps
 
 fn label_of(stretch: Stretch) -> Text {
-  Stretch { first, last, name } = stretch
+  (first, last) = (stretch.first.with_commas(), stretch.last.with_commas())
   prints = if first == last { "print {first}" } else { "prints {first} to {last}" }
-  "{words.story_name(name)}, {prints}"
+  "{words.story_name(stretch.name)}, {prints}"
 }
 
 // A long walk can have scores of stretches, so Tab stops at one, and the arrows go to the others.
@@ -44,7 +44,7 @@ pub view Strip() {
       ></button>
     }
     for step in @touched_steps {
-      label = "Touched in step {step}"
+      label = "Touched in step {step.with_commas()}"
       <span
         class="notch"
         role="img"

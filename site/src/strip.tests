@@ -1,7 +1,7 @@
-import test_tabs { BrowserTab, css, role, wait }
+import test_tabs { BoundingBox, BrowserTab, becomes_true, css, role, wait }
 import ./helpers {
-  attribute, go_back_to, look_at, open_toy, topple, verdict, verdict_detail, wait_for_nosedive,
-  wait_for_print,
+  attribute, go_back_to, look_at, numbers_in, open_toy, print_count, topple, verdict,
+  verdict_detail, wait_for_nosedive, wait_for_print,
 }
 
 with test_tabs
@@ -92,4 +92,55 @@ test "only the last twelve prints of a scramble are renamed, and dwindling ones 
   expect notches(tab) == []
   topple(tab, 2)
   expect labels(tab) == ["Finding its feet, prints 1 to 6"]
+}
+
+test "on a phone the stage, the strip, the slider and the button can all be in sight at once" {
+  set_time_limit(120s)
+  tab = open_toy()
+  tab.resize(390, 800)
+  topple(tab, 73)
+  look_at(tab, 15)
+
+  // This scrolls the clay into view, and the stage stays at the top.
+  tab.hover(css(".slab"))
+  stage = tab.bounding_box(css(".stage"))
+  expect stage.y >= 0.0
+  for target in [css(".strip"), css("#look-back"), role(:button, "Go back to here")] {
+    box = tab.bounding_box(target)
+    expect stage.y + stage.height <= box.y and box.y + box.height <= 800.0
+    expect 0.0 <= box.x and box.x + box.width <= 390.0
+  }
+}
+
+test "a walk of 1,000 prints fits at 320 px, with each stretch and notch at its own print" {
+  set_time_limit(5m)
+  tab = open_toy()
+  tab.resize(320, 800)
+  tab.set_frame_rate(4)
+  tab.type("Tilt", "70")
+  tab.click("Fast")
+  tab.click("Nudge")
+  wait(150s)
+  expect becomes_true(60s, () => print_count(tab) >= 1000)
+  tab.press("f")
+  look_at(tab, 500)
+  count = print_count(tab)
+  expect verdict_detail(tab) == "Print 500 of {count.with_commas()}."
+    and not tab.overflows_horizontally(css("html"))
+
+  strip = tab.bounding_box(css(".strip"))
+  expect 0.0 <= strip.x and strip.x + strip.width <= 320.0 and strip.width > 200.0
+  boxes = tab.bounding_boxes(css(".stretch"))
+  expect boxes.size > 20
+  for i, label in labels(tab) {
+    expect boxes[i].x.is_near(x_of(numbers_in(label.replace(",", ""))[0], count, strip), 0.5)
+  }
+
+  notch = tab.bounding_box(css(".notch"))
+  expect (notch.x + notch.width / 2.0).is_near(strip.x + strip.width, 0.5)
+  expect tab.bounding_box(css(".cursor")).x.is_near(x_of(500.0, count, strip), 0.5)
+}
+
+fn x_of(print: F64, count: Int, strip: BoundingBox) -> F64 {
+  strip.x + strip.width * (print - 1.0) / F64(count)
 }

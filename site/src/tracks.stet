@@ -1,5 +1,5 @@
 // The trackway seen from above, which can be wound back to the first print.
-import ./look_back { GoBackButton, LookBack }
+import ./look_back { LookBack }
 import ./play
 import ./rhythm { Rhythm }
 import ./stage/ramp { lane, print_outline }
@@ -25,7 +25,6 @@ pub view TracksPanel() {
         "{play.print_count.with_noun("print", "prints")} over "
         "{(F64(play.current.walk.trackway.length()) / 1000.0).to_fixed(1)} m"
       </p>
-      <GoBackButton/>
     </header>
     <LookBack/>
     <Slab place={@place}/>

@@ -15,6 +15,8 @@ pub fn story_name(name: Name) -> Text {
   if name is :gait(gait) { gait_name(gait) } else { "Scramble before the tumble" }
 }
 
-pub fn print_of(number: Int, count: Int) -> Text { "Print {number} of {count}" }
+pub fn print_of(number: Int, count: Int) -> Text {
+  "Print {number.with_commas()} of {count.with_commas()}"
+}
 
 pub fn degrees(slope: Int) -> Text { "{slope / 10}.{slope % 10}°" }
