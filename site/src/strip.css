@@ -1,5 +1,5 @@
 /* Its ends leave room for the slider's thumb, which then stands under the start of its print. */
-.strip { position: relative; isolation: isolate; display: flex; height: 1.5rem; margin: 0.4rem 8px 0.1rem; background: var(--border) }
+.strip { position: relative; contain: size layout; display: flex; height: 1.5rem; margin: 0.4rem 8px 0.1rem; background: var(--border) }
 .stretch { flex-basis: 0; min-width: 0; min-height: 0; height: 100%; padding: 0; border: 0; border-radius: 0; background: var(--gait) }
 .stretch:hover { filter: brightness(1.15) }
 .stretch:focus-visible { z-index: 1 }

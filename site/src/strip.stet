@@ -24,12 +24,7 @@ fn move_focus(event: KeyEvent, from: Size) {
 pub view Strip() {
   live place = play.looking_at else play.print_count
 
-  <div
-    class="strip"
-    role="toolbar"
-    aria-label="The story of the walk"
-    style.--prints={max(play.print_count, 1)}
-  >
+  <div class="strip" role="toolbar" aria-label="The story of the walk">
     for i, stretch in @all {
       <button
         class="plain stretch"
@@ -43,16 +38,18 @@ pub view Strip() {
         on.keydown={move_focus(event, i)}
       ></button>
     }
-    for step in @touched_steps {
-      label = "Touched in step {step.with_commas()}"
-      <span
-        class="notch"
-        role="img"
-        aria-label={label}
-        data-tip={label}
-        style.--print={step}
-      ></span>
-    }
-    if play.looking_at is some(number) { <span class="cursor" style.--print={number}></span> }
+    <div style.--prints={max(play.print_count, 1)}>
+      for step in @touched_steps {
+        label = "Touched in step {step.with_commas()}"
+        <span
+          class="notch"
+          role="img"
+          aria-label={label}
+          data-tip={label}
+          style.--print={step}
+        ></span>
+      }
+      if play.looking_at is some(number) { <span class="cursor" style.--print={number}></span> }
+    </div>
   </div>
 }
