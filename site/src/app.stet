@@ -4,6 +4,7 @@ import widgets/tooltips
 import ./cabinet { Cabinet }
 import ./energy { EnergyPanel }
 import ./knobs { RampPanel, SkeletonPanel }
+import ./look_back
 import ./play
 import ./rules/session { Session }
 import ./stage/hand
@@ -15,6 +16,9 @@ import ./tracks { TracksPanel }
 claim never uses Session.nudged except [play.nudge, play.tilt_for, play.retrace]
 claim never uses Session.retracing except [play.retrace]
 claim never uses Session.new except [play.first_session]
+
+// Only its own button takes the walk back.
+claim never uses play.go_back except [look_back.go_back]
 
 view Page() {
   <main on.keydown={if event.key == "Escape" { hand.cancel() } else { toolbar.hear_key(event) }}>

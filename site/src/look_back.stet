@@ -4,7 +4,7 @@ import ./play
 import ./strip { Strip }
 import ./words
 
-fn go_back() {
+pub fn go_back() {
   play.go_back()
 
   // The button is about to be disabled, which would lose the focus.

@@ -30,6 +30,9 @@ pub live shown = if @looking_at is some(number) { @current.as_at(number) } else 
 pub live print_count = @current.walk.trackway.prints.size
 pub live reading = read_gait(@current.walk.trackway.prints, @current.walk.touched_at)
 
+// The clock never runs behind a print that's being looked at.
+tested claim if @is_looking { @is_paused == @current.is_walking() }
+
 fn first_session() -> Session { Session(Setup {}) }
 
 pub fn nudge() {
@@ -49,6 +52,9 @@ fn note_new_walk() {
 
 // The place after the last print is "Now".
 pub fn look_at(place: Int) {
+  claim identical(@current, old @current)
+  claim if @looking_at is not none { @is_paused == @current.is_walking() }
+
   if place > @print_count {
     @looking_at = none
     return
@@ -56,11 +62,17 @@ pub fn look_at(place: Int) {
 
   @looking_at = place
   @is_paused = @current.is_walking()
-  quiver.stop()
 }
 
 // Makes the print that's being looked at the present.
 pub fn go_back() {
+  claim if old @looking_at is some(number) {
+    identical(@current, (old @current).as_at(number)) and @is_paused == @current.is_walking()
+  }
+
+  claim old @looking_at is not none or identical(@current, old @current)
+  claim @looking_at is none and @pace == old @pace
+
   number = @looking_at else return
   @current = @current.as_at(number)
   @looking_at = none
@@ -70,7 +82,10 @@ pub fn go_back() {
 // Flicking a toy that hasn't set off yet is one more way to nudge it.
 pub fn flick(impulse: F64) {
   claim if old @current.walk.trackway.prints.size > 0 { nudge never called }
-  claim retrace never called and tilt_for never called
+  claim retrace never called and tilt_for never called and go_back never called
+  claim if old @looking_at is not none {
+    identical(@current, old @current) and @is_paused == old @is_paused
+  }
 
   if @is_looking { return }
   if @current.has_started { @current.flick(impulse) } else { nudge() }
@@ -95,12 +110,16 @@ pub fn turn(knob: Knob, value: Int) {
   claim @current.walk.trackway == old @current.walk.trackway
   claim if @looking_at is none {
     @current.wanted.get(knob) == value.clamp(knob.least, knob.most)
+  } else {
+    identical(@current, old @current)
   }
 
   if not @is_looking { @current.turn(knob, value) }
 }
 
 pub fn tilt_for(gait: Gait, slope: Slope) {
+  claim old @looking_at is none or identical(@current, old @current)
+
   if @is_looking { return }
   has_restarted = @current.tilt_for(gait, slope)
   if has_restarted {

@@ -189,6 +189,11 @@ pub fn read_gait(prints: [Print], touched_at: Size) -> Reading {
 
 // Whether strides that have no pattern meet a scramble's rules, apart from its wait.
 pub fn looks_scrambled(prints: [Print]) -> Bool {
+  // Strides that only dwindle never do.
+  claim if result {
+    any i in max(prints.size - 10, 2)..prints.size { prints[i].stride > prints[i - 2].stride + 3 }
+  }
+
   has_lunged(prints) and is_uneven(latest(prints, 12))
 }
 

@@ -22,9 +22,14 @@ pub type Session {
   seconds_owed: F64 = 0.0,
 }
   // The clay is smooth until the toy is nudged, so standing it up afresh wipes nothing out.
-  claim @has_started or @walk.trackway.prints.is_empty()
+  claim @has_started or (@walk.trackway.prints.is_empty() and @walk.touched_steps.is_empty())
   claim @ticks >= 0 and every mark in @marks { mark.ticks >= 0 }
+  // Each print keeps the name that was read from the prints up to it.
   claim @marks.size == @walk.trackway.prints.size
+  claim every i, mark in @marks {
+    mark.gait == read_gait(@walk.trackway.prints[..i + 1], @walk.landings[i].touched_at).gait
+  }
+  claim every i, mark in @marks { mark.gait.fits(@walk.trackway.prints[..i + 1]) }
 
 // A sudden change would knock the toy over, so each knob takes this long to move by one.
 table ticks_a_notch(knob: Knob) -> Int {
@@ -88,8 +93,43 @@ pub fn Session.retracing(cast: Cast) -> Session {
 
 pub fn Session.is_walking(self) -> Bool { @has_started and @walk.ending is none }
 
+// Nothing that's recorded up to the earlier session's last print has changed.
+pub spec fn Session.continues(self, earlier: Session) -> Bool {
+  @walk.continues(earlier.walk) and every i, mark in earlier.marks { @marks[i] == mark }
+}
+
+// Whatever has been done since a landing is forgotten by going back to it.
+pub proof fn the_past_is_fixed(later: Session, earlier: Session, number: Int) {
+  require later.continues(earlier) and 1 <= number <= earlier.walk.trackway.prints.size
+  claim identical(later.as_at(number), earlier.as_at(number))
+}
+
+// So is having gone back before.
+pub proof fn going_back_twice(session: Session, first: Int, second: Int) {
+  require 1 <= second <= first <= session.walk.trackway.prints.size
+  claim identical(session.as_at(first).as_at(second), session.as_at(second))
+
+  prove every number in 1..=first {
+    session.as_at(first).walk.touched_steps.filter(step => step <= number)
+      == session.walk.touched_steps.filter(step => step <= number)
+  } by {
+    filters_nest(session.walk.touched_steps, first, number)
+  }
+
+  the_past_is_fixed(session, session.as_at(first), second)
+}
+
+proof fn filters_nest(steps: [Int], first: Int, second: Int) {
+  require second <= first
+  claim steps.filter(step => step <= first).filter(step => step <= second)
+    == steps.filter(step => step <= second)
+
+  if steps.size > 0 { filters_nest(steps[..steps.size - 1], first, second) }
+}
+
 pub fn Session.turn(edit self, knob: Knob, value: Int) {
-  claim @walk.trackway == old @walk.trackway
+  claim @walk.trackway == old @walk.trackway and @continues(old self)
+  claim @walk.touched_steps == old @walk.touched_steps
   claim @wanted.get(knob) == value.clamp(knob.least, knob.most)
   claim every other: Knob {
     other == knob or @wanted.get(other) == old @wanted.get(other)
@@ -128,6 +168,8 @@ pub fn Session.tilt_for(edit self, gait: Gait, slope: Slope) -> Bool {
     @walk.trackway == old @walk.trackway and (not @is_walking() or identical(self, eased))
   }
 
+  claim result or @continues(old self)
+
   @turn(:slope, slope)
   if not @is_walking() or @gait_ahead() == gait { return false }
   self = Session.nudged(@wanted)
@@ -135,7 +177,8 @@ pub fn Session.tilt_for(edit self, gait: Gait, slope: Slope) -> Bool {
 }
 
 pub fn Session.flick(edit self, impulse: F64) {
-  claim @walk.trackway == old @walk.trackway
+  claim @walk.trackway == old @walk.trackway and @continues(old self)
+  claim @walk.is_notched_from(old @walk, @has_started)
   spec was = old @walk.toy.walker
   claim identical(@walk.toy.walker, if old @is_walking() { was.flicked(impulse) } else { was })
   claim @walk.toy.from_hand == old @walk.toy.from_hand + hand_work(was, @walk.toy.walker)
@@ -147,6 +190,10 @@ pub fn Session.flick(edit self, impulse: F64) {
 // The session as it was just after this print.
 pub fn Session.as_at(self, number: Int) -> Session {
   require 1 <= number <= @walk.trackway.prints.size
+  claim result.walk.trackway.prints == @walk.trackway.prints[..number]
+  claim identical(result.walk.toy, @walk.landings[number - 1].toy)
+  claim read_gait(result.walk.trackway.prints, result.walk.touched_at).gait
+    == @marks[number - 1].gait
 
   Mark { wanted, ticks, .. } = @marks[number - 1]
   Session {
@@ -160,7 +207,7 @@ pub fn Session.as_at(self, number: Int) -> Session {
 
 // Time passes in whole ticks, so a walk comes out the same at any frame rate.
 pub fn Session.pass(edit self, seconds: F64) {
-  claim @walk.trackway.continues(old @walk.trackway)
+  claim @walk.trackway.continues(old @walk.trackway) and @continues(old self)
 
   // The hand does nothing unless it has been asked to move a knob.
   claim if old @walk.setup() == old @wanted { @walk.toy.from_hand == old @walk.toy.from_hand }
@@ -222,6 +269,12 @@ fn Session.tick(edit self) {
     == old @walk.toy.from_slope
       + slope_work(Walker { ..was, setup: @walk.setup() }, @walk.toy.walker)
   claim @walk.toy.lost >= old @walk.toy.lost
+
+  // Going back to a print that this lays gives the session that it leaves, with no time owed.
+  claim @continues(old self) and @walk.is_notched_from(old @walk, @walk.setup() != was.setup)
+  claim if @marks.size > old @marks.size {
+    identical(@as_at(@marks.size), Session { ..self, seconds_owed: 0.0 })
+  }
 
   // A toy that's still walking has made its move, so it never hangs in mid-stride.
   claim if @is_walking() {

@@ -15,8 +15,21 @@ pub fn Name.tone(self) -> Gait {
 // Neighboring prints with one name, from the number of the first to that of the last.
 pub data Stretch { key first: Int, last: Int, name: Name }
 
+// The toy fell after scrambled strides, and this print is one of its last twelve, from which on it
+// was only finding its feet or scrambling.
+spec fn is_before_tumble(session: Session, number: Int) -> Bool {
+  session.walk.ending is some(:fell(_))
+    and looks_scrambled(session.walk.trackway.prints)
+    and session.marks.size - number < 12
+    and every i in number - 1..session.marks.size { session.marks[i].gait is :settling | :scramble }
+}
+
 // How many of the closing prints are the scramble before a tumble.
 fn tumble_length(session: Session) -> Size {
+  claim every number in 1..=session.marks.size {
+    (session.marks.size - number < result) == is_before_tumble(session, number)
+  }
+
   if session.walk.fall() is none or not looks_scrambled(session.walk.trackway.prints) { return 0 }
   var length = 0
   while length < min(longest_tumble, session.marks.size) {
@@ -29,6 +42,11 @@ fn tumble_length(session: Session) -> Size {
 
 pub fn name_at(session: Session, number: Int) -> Name {
   require 1 <= number <= session.marks.size
+  claim (result == :before_tumble) == is_before_tumble(session, number)
+  claim result == :before_tumble or result == :gait(session.marks[number - 1].gait)
+
+  // No print is called repeating unless the strides up to it repeat, and the tumble hides no gait.
+  claim result.tone().fits(session.walk.trackway.prints[..number])
 
   // The count is tested first, so that a long walk's strides aren't read again for every print.
   later = session.marks.size - number
@@ -37,6 +55,17 @@ pub fn name_at(session: Session, number: Int) -> Name {
 }
 
 pub fn stretches(session: Session) -> List<Stretch> {
+  // They cover the whole walk in order, each print has its own name, and neighbors differ.
+  claim (result.first()?.first else 1) == 1 and (result.last()?.last else 0) == session.marks.size
+  claim every i in 1..result.size {
+    result[i].first == result[i - 1].last + 1 and result[i].name != result[i - 1].name
+  }
+
+  claim every stretch in result {
+    1 <= stretch.first <= stretch.last <= session.marks.size
+      and every number in stretch.first..=stretch.last { name_at(session, number) == stretch.name }
+  }
+
   var all = List<Stretch>()
   for number in 1..=session.marks.size {
     name = name_at(session, number)

@@ -28,6 +28,7 @@ pub type Walk {
   claim @trackway.last_leg() == @toy.walker.stance and @trackway.length() == @toy.walker.foot
   claim @touched_at <= @trackway.prints.size
   claim (@toy.walker.stance == :left) == (@trackway.prints.size % 2 == 0)
+  claim every step in @touched_steps { 1 <= step <= @trackway.prints.size + 1 }
   // There's one landing for each print, and the toy stood in that print then.
   claim @landings.size == @trackway.prints.size
   claim every i, landed in @landings {
@@ -60,6 +61,18 @@ pub spec fn Walk.is_fresh(self) -> Bool {
   @trackway.prints.is_empty() and @ending is none and @toy.from_slope == 0 and @toy.lost == 0
 }
 
+// Nothing that's recorded up to the earlier walk's last print has changed.
+pub spec fn Walk.continues(self, earlier: Walk) -> Bool {
+  count = earlier.trackway.prints.size
+  @trackway.continues(earlier.trackway)
+    and (every i in 0..count { identical(@landings[i], earlier.landings[i]) })
+    and every number in 1..=count { @touched_up_to(number) == earlier.touched_up_to(number) }
+}
+
+fn Walk.touched_up_to(self, number: Int) -> List<Int> {
+  @touched_steps.filter(step => step <= number)
+}
+
 pub fn Walk.fall(self) -> Fall? {
   if @ending is some(:fell(fall)) { fall } else { none }
 }
@@ -74,6 +87,10 @@ pub fn Walk.tick(edit self) {
   } else {
     @trackway.prints.size == earlier.size + 1 and @trackway.prints[..earlier.size] == earlier
   }
+
+  // Each landing is recorded in full, and the earlier ones stay as they were.
+  claim @continues(old self) and @touched_steps == old @touched_steps
+  claim if @trackway.prints.size > earlier.size { identical(@as_at(earlier.size + 1), self) }
 
   // There's no print without a footfall, and no foot sinks in ahead without a print.
   spec was = old @toy.walker
@@ -121,6 +138,11 @@ pub fn Walk.tick(edit self) {
 // The walk as it was just after this print.
 pub fn Walk.as_at(self, number: Int) -> Walk {
   require 1 <= number <= @trackway.prints.size
+  claim result.trackway.prints == @trackway.prints[..number]
+  claim identical(result.toy, @landings[number - 1].toy)
+  claim every step: Int {
+    result.touched_steps.has(step) == (step <= number and @touched_steps.has(step))
+  }
 
   Landing { toy, ending, touched_at } = @landings[number - 1]
   Walk {
@@ -128,8 +150,16 @@ pub fn Walk.as_at(self, number: Int) -> Walk {
     trackway: @trackway.up_to(number),
     ending,
     touched_at,
-    touched_steps: @touched_steps.filter(step => step <= number),
+    touched_steps: @touched_up_to(number),
     landings: @landings[..number].list(),
+  }
+}
+
+// A touch before the walk's end adds the step that's under way, and nothing else adds or loses one.
+pub spec fn Walk.is_notched_from(self, earlier: Walk, was_touched: Bool) -> Bool {
+  every step: Int {
+    is_new = was_touched and earlier.ending is none and step == earlier.trackway.prints.size + 1
+    @touched_steps.has(step) == (is_new or earlier.touched_steps.has(step))
   }
 }
 
@@ -139,6 +169,7 @@ pub fn Walk.flick(edit self, impulse: F64) {
   claim @toy.from_hand == old @toy.from_hand + hand_work(was, @toy.walker)
   claim identical(@toy.walker, if old @ending is none { was.flicked(impulse) } else { was })
   claim if old @ending is none { @touched_at == @trackway.prints.size }
+  claim @continues(old self) and @is_notched_from(old self, true)
 
   if @ending is not none { return }
   @toy.handle(@toy.walker.flicked(impulse))
@@ -152,6 +183,7 @@ pub fn Walk.adjust(edit self, setup: Setup) {
   claim @toy.from_hand == old @toy.from_hand + hand_work(was, @toy.walker)
   claim identical(@toy.walker, Walker { ..was, setup })
   claim @touched_at == if setup == was.setup { old @touched_at } else { @trackway.prints.size }
+  claim @continues(old self) and @is_notched_from(old self, setup != was.setup)
 
   if setup == @setup() { return }
   @note_touch()

@@ -39,7 +39,7 @@ view Tail(weight_at: Int) {
   live bones = List.filled_by(14, i => 90.0 + 40.0 * F64(i))
   live spine = "M0 -40 L{@bones.map(x => "{-x} {tail_y(x)}").join(" ")}"
 
-  <g class.quivering={play.quiver.running}>
+  <g class.quivering={play.quiver.running and not play.is_looking}>
     <Grip part={:tail}>
       <path class="reach" d={@spine}/>
       <g class="tail-tip" transform={on_tail(560)}><Halo radius={90.0}/></g>
