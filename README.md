@@ -42,7 +42,8 @@ trackway.stet, session.stet).
 - Proved: a tick that takes the legs through the angles of a landing adds one print. A tick adds
   one only if the equations bring a foot down, and the weight then passes to that leg.
 - Proved: the calls that the page makes for time, a flick and a knob leave the earlier prints alone,
-  and the last two add none. The page starts a fresh session only as it opens, or sets the toy off.
+  and the last two add none. The page starts a fresh session only as it opens, or sets the toy off,
+  and only "Go back to here" makes its call for going back.
 - Proved: prints are numbered in order, alternate from the right foot and go downhill, and the toy
   stands in the newest. The strides add up to where each print is. Asking for a stretch of clay gives
   just the prints that are in it.
@@ -132,8 +133,8 @@ eight or nine prints before the cast's last. One that was saved without that is 
   cast's setup there, and no hand has touched it since.
 - Proved: setting it up gives a walking toy with that setup and that motion, on fresh clay, and all
   of its energy is the hand's.
-- Only tested, on random walks whose casts are saved and read back: that the record is true, and
-  that the same start then gives the same strides.
+- Only tested, on random walks whose casts are saved and read back: that the same start then gives
+  the same strides.
 
 ### The strip tells the story of the walk
 
@@ -144,7 +145,18 @@ gets none. That name gives no cast, and is never the live caption.
 
 A notch marks each step in which the tail was flicked or a knob moved on the toy. Step 21 runs from
 print 20 to print 21, or to the walk's end. So there's none for a nudge, for a knob that's turned
-after the end, or for one that's turned in a pause until the toy walks on.
+after the end, or for one that's turned in a pause until the toy walks on (story.stet, session.stet,
+walk.stet).
+
+- Proved: the stretches cover every print in order, and neighbors have different names. Each print's
+  name was read from the prints up to it, and is a waddle, a limp or a jig only if those repeat.
+- Proved: which prints become the scramble before the tumble, given whether the final strides look
+  scrambled, and that strides which only dwindle never do. How uneven they have to be is only
+  tested.
+- Proved: a flick, or a knob's move, before the walk's end notches the step that's under way.
+  Otherwise time, a flick and a knob leave the notches alone.
+- Only tested, in Chromium: that 1,000 prints fit at 320 px, and that a phone can show the stage,
+  the strip, the slider and "Go back to here" at once.
 
 ### Looking back changes nothing
 
@@ -152,19 +164,36 @@ Looking at a print pauses a walking toy. The stage, the sliders, the map and the
 that landing, and the caption gives the strip's name for it. The clay and the chart wind back, and
 the dent is hidden. The knobs, the handles, the flicks and the map's buttons are disabled. It makes
 no sound and takes no cast. "Now" shows the present as it was left, and Resume walks on from there.
-A nudge uses the present's knobs, and not the ones that are being looked at.
+A nudge uses the present's knobs, and not the ones that are being looked at (site/src/play.stet).
+
+- Proved: looking leaves the walk and its knobs just as they were, and so does a flick, a knob or a
+  map's button meanwhile.
+- Only tested, after every event of the page tests: that the clock is stopped while looking.
 
 ### Going back makes a landing the present
 
 "Go back to here" leaves the toy paused just after that landing, with the knobs, the account and the
-steps since the last touch as they were then. Left alone, it lays the very prints, and meets the very
-end, that it would have if nothing had been done after that landing. Only this, or a fresh start,
-removes prints. It makes no sound, and the casts, the speed and the sound's switch stay as they are.
+steps since the last touch as they were then. Left alone, it lays the very prints, and meets the
+very end, that it would have if nothing had been done after that landing. Only this, or a fresh
+start, removes prints. It makes no sound, and the casts, the speed and the sound's switch stay as
+they are (session.stet, walk.stet).
+
+- Proved: going back to a print gives exactly the session that the tick of its landing left, apart
+  from time that the clock still owed. That includes the toy, its balanced account, the knobs, the
+  last touch, and the prints, names and notches up to there.
+- Proved: nothing that's done later changes that, whether it's time, a flick, a knob, a map's button
+  that keeps the trackway, or going back to a later print first.
+- Only tested: that the clock then brings the same prints and the same end, at any frame rate.
+- No test listens to the page, so nothing checks that looking and going back stay silent.
 
 ## Its limits
 
 - The live caption can't know that a fall is coming, so "Scramble" keeps its wait of 24 steps. Most
-  falls go straight from "Finding its feet", though the prints show the scramble.
+  falls go straight from "Finding its feet", and the strip names their scramble afterward.
+- A toy that landed in the splits would fall in that same tick, and going back to that print would
+  keep the fall, since that's the very end that it met. None of 2,056 random falls was like that.
+- In a long walk, a short stretch is too thin to press. The arrow keys reach every stretch, and the
+  slider's reach every print.
 - A limp of 3 to 4 mm may be called a waddle at one print and a limp at another.
 - A cast takes eight prints, so it may catch a gait that's slowly fading. The cabinet never replaces
   a cast.
@@ -187,6 +216,8 @@ shows for a nudge there, or fall.
 
 ## Stet's parts
 
-The page uses the starter's look, icons, toasts and shortcuts. It leaves out extra/zoomable, which
-pans a whole picture. A trackway grows without limit and only a stretch of it is drawn, so a slider
-winds it back. It leaves out tabs too, since the panels are meant to be watched together.
+The page uses the starter's look, icons, toasts, tooltips, list_keys and shortcuts. It leaves out
+extra/zoomable, which pans a whole picture. A trackway grows without limit and only a stretch of it
+is drawn, so a slider winds it back. It leaves out tabs too, since the panels are meant to be
+watched together. And it leaves out extra/undo, which keeps a whole copy for each of a limited
+number of steps, where a walk needs just one small record for each print.
