@@ -59,6 +59,11 @@ fn take_cast(prints: [Print], touched_at: Size, setup: Setup) -> Cast? {
     if read_gait(prints[..prints.size - ago], touched_at).gait != now { return none }
   }
 
+  // Either pattern has each foot's strides on one beat.
+  prove if now is :waddle | :limp {
+    every i in prints.size - 6..prints.size { -3 <= prints[i].stride - prints[i - 2].stride <= 3 }
+  }
+
   var strides = List<Stride>()
   for print in latest(prints, prints_in_a_cast) { strides.push(print.stride) }
   Cast { gait: now, setup, strides }
