@@ -14,7 +14,7 @@ on its legs and its ramp.
 - **Follow the map** under the Tilt slider, which shows what these legs would do at every tilt.
   Its buttons give the gait that they name.
 - **Collect a cast** of each of the five gaits. Your browser keeps the first of each, and "Set up
-  again" walks its strides once more.
+  again" walks its strides once more. A waddle, a limp or a jig opens already under way.
 
 It's written in Stet, whose pages are experimental, and has been tried only in Chromium.
 
@@ -123,11 +123,20 @@ tilt (session.stet, forecast.stet).
 
 ### "Set up again" walks a cast's strides
 
-It starts on fresh clay with the cast's setup, and lays the cast's eight strides in order, each
-within 3 mm, among its first ten prints. It then walks on by gravity, and the caption names the new
-prints by the usual rules. For that, a cast keeps how the toy was moving as its left foot landed,
-eight or nine prints before the cast's last. One that was saved without that is set up by a nudge
-(cast.stet, walk.stet, session.stet).
+Its walk starts on fresh clay with the cast's setup, and lays the cast's eight strides in order,
+each within 3 mm, among its first ten prints. It then walks on by gravity, and the caption names the
+new prints by the usual rules. For that, a cast keeps how the toy was moving as its left foot
+landed, eight or nine prints before the cast's last. One that was saved without that is set up by a
+nudge (cast.stet, walk.stet, session.stet).
+
+A waddle, a limp or a jig opens part of the way into that walk, so that the caption names it at
+once. Its first twenty prints are walked in private, and it opens at the landing where the last
+stretch of them with the cast's name begins. The prints up to there are on the clay, in the strip
+and in the account, can be gone back to, and give any cast that they would have given if watched.
+With the sound on, only the landing that it opens at knocks.
+
+A scramble, a shuffle and a cast with no start open on fresh clay. So does a jig whose first twenty
+prints are never called a jig, since a gait is called repeating only when the recent strides repeat.
 
 - Proved: each new cast has a start, taken from the walk's record of that landing. The toy had the
   cast's setup there, and no hand has touched it since.
@@ -196,7 +205,10 @@ they are (session.stet, walk.stet).
   slider's reach every print.
 - A limp of 3 to 4 mm may be called a waddle at one print and a limp at another.
 - A cast takes eight prints, so it may catch a gait that's slowly fading. The cabinet never replaces
-  a cast.
+  a cast. When it's set up again, the caption follows the strides as they fade.
+- A jig takes 10 to 20 prints to name, which is more than its cast holds. Of 3,389 jigs cast from
+  random toys, 374 had drifted too much by then, and so open on fresh clay with "Finding its feet".
+  None of 18,402 waddles and limps did.
 - A reload keeps only the casts. A saved cast's name is taken on trust, as is its start. A cast that
   couldn't be saved lasts for that visit.
 
