@@ -1,5 +1,5 @@
 import random
-import ./helpers { random_setup }
+import ./helpers { first_cast, random_setup, walk_to }
 import ./mechanics { Pair }
 import ./nudge
 import ./session { Session }
@@ -73,6 +73,27 @@ fn expect_to_be_retraced(cast: Cast) {
   }
 
   expect walk.setup() == cast.setup and walk.toy.from_hand == session.walk.toy.walker.energy().held
+  expect_to_be_shown(json.decode<Cast>(json.encode(cast)))
+}
+
+// Compares the walk as it opens with one that's watched from its first step.
+fn expect_to_be_shown(cast: Cast) {
+  var shown = Session.showing(cast), watched = Session.retracing(cast)
+  opening = shown.walk.trackway.prints.size
+  walk_to(edit watched, opening)
+  expect shown == watched and shown.is_walking() and opening <= 20
+
+  is_named = read_gait(shown.walk.trackway.prints, 0).gait == cast.gait
+  walk_to(edit watched, 20)
+  match cast.gait {
+    :waddle | :limp => expect is_named
+    :jig if watched.marks.any(mark => mark.gait == :jig) => expect is_named
+    else => expect opening == 0
+  }
+
+  walk_to(edit shown, 40)
+  walk_to(edit watched, 40)
+  expect shown == watched
 }
 
 test "however a cast was come by, setting it up again lays its strides" (seed: u64) {
@@ -113,8 +134,57 @@ test "a saved start that was edited by hand can't make the toy panic" (seed: u64
   }
 
   start = Start { motion, at: dice.below(2) * 1_000_000_000_000 }
-  var session =
-    Session.retracing(Cast { gait: :jig, setup: random_setup(edit dice), strides: [], start })
+  cast = Cast { gait: :jig, setup: random_setup(edit dice), strides: [], start }
+  var session = Session.retracing(cast)
   session.pass(5.0)
-  expect session.walk.toy.lost >= 0
+  expect session.walk.toy.lost >= 0 and Session.showing(cast).is_walking()
+}
+
+test "a waddle, a limp and a jig open at the first print that can name them" {
+  (slope, gait, opening) = each((44, Gait.waddle, 6), (64, Gait.limp, 8), (69, Gait.jig, 20))
+  cast = first_cast(Setup { slope }, gait)
+  expect Session.showing(cast).walk.trackway.prints.size == opening
+  expect_to_be_retraced(cast)
+}
+
+test "a scramble, a shuffle and a cast with no start open on fresh clay" {
+  for cast in [
+    first_cast(Setup { slope: 72 }, :scramble),
+    first_cast(Setup { slope: 0 }, :shuffle),
+  ] {
+    expect Session.showing(cast) == Session.retracing(cast)
+  }
+
+  startless = Cast { ..first_cast(Setup {}, :waddle), start: none }
+  expect Session.showing(startless) == Session.nudged(Setup {})
+}
+
+test "a jig that's named early and then lost opens where its name comes back to stay" {
+  var session = Session.showing(first_cast(Setup { slope: 57, left_weight: 295 }, :jig))
+  expect session.marks.size == 20
+  walk_to(edit session, 40)
+  expect session.marks[11].gait == :jig and session.marks[18].gait == :settling
+  expect session.marks[19..].all(mark => mark.gait == :jig)
+}
+
+test "a jig whose first twenty prints don't repeat as one opens on fresh clay" {
+  // The first breaks up, the second fades to a limp, and the third is first named at print 22.
+  setup = each(
+    Setup { slope: 67, right_weight: 192 },
+    Setup { slope: 59, right_weight: 265, foot_curve: 118, tail_weight: 305 },
+    Setup { slope: 60, left_weight: 276 },
+  )
+
+  cast = first_cast(setup, :jig)
+  expect Session.showing(cast) == Session.retracing(cast)
+  expect_to_be_retraced(cast)
+}
+
+test "a saved start that balances for ever opens on fresh clay" {
+  start = Start { motion: Motion {}, at: 0 }
+  cast = Cast { gait: :waddle, setup: Setup { slope: 0 }, strides: [], start }
+  var session = Session.showing(cast)
+  expect session == Session.retracing(cast)
+  session.pass(300.0)
+  expect session.is_walking() and session.marks.is_empty()
 }

@@ -1,4 +1,7 @@
 import random
+import ./cast { Cast, cast_from }
+import ./gait { Gait }
+import ./nudge
 import ./session { Session }
 import ./setup { Knob, Setup }
 import ./trackway { Print }
@@ -89,4 +92,14 @@ pub fn walk_to(edit session: Session, number: Int) {
   while session.is_walking() and session.walk.trackway.prints.size < number {
     session.pass(tick_seconds)
   }
+}
+
+// The cast of this gait that a nudge puts in an empty cabinet.
+pub fn first_cast(setup: Setup, gait: Gait) -> Cast {
+  var walk = nudge.nudged(setup)
+  while walk.trackway.prints.size < 100 and walk.take_step() {
+    if cast_from(walk) is some(found) and found.gait == gait { return found }
+  }
+
+  panic("that walk gives no such cast")
 }

@@ -6,7 +6,10 @@ import ./nudge
 import ./setup { Knob, Setup, Slope }
 import ./toy { Toy, hand_work, slope_work }
 import ./walk { Walk }
-import ./walker { Walker, tick_seconds }
+import ./walker { Walker, tick_seconds, ticks_a_second }
+
+// A cast that's set up again may open as late as this print.
+const latest_opening = 20
 
 // What a session keeps of each landing, beside what its walk does. The count of ticks decides when
 // a knob next moves, and `gait` is the name that the caption gave then.
@@ -89,6 +92,41 @@ pub fn Session.retracing(cast: Cast) -> Session {
   start = cast.start else return Session.nudged(cast.setup)
   walk = Walk(cast.setup, start.motion, head_start: start.at)
   Session { wanted: cast.setup, walk, has_started: true }
+}
+
+// The same walk, opened at a print where the caption names the cast's waddle, limp or jig. The name
+// still has to be read from the prints, so if none has it, the walk opens on fresh clay.
+pub fn Session.showing(cast: Cast) -> Session {
+  start = Session.retracing(cast)
+  if cast.start is none or cast.gait is not :waddle | :limp | :jig { return start }
+  rehearsal = start.rehearsed()
+  number = rehearsal.opening_for(cast.gait) else return start
+  rehearsal.as_at(number)
+}
+
+// A copy that has been walked in private to its twentieth print, if it gets that far.
+fn Session.rehearsed(self) -> Session {
+  var ahead = copy self
+
+  // A saved start could teeter for ever, so it gets ten seconds a step, as in Walk.take_step.
+  for _ in 0..latest_opening * 10 * ticks_a_second {
+    if not ahead.is_walking() or ahead.marks.size >= latest_opening { break }
+    ahead.tick()
+  }
+
+  ahead
+}
+
+// The print that begins the last stretch with this name. A jig of eight steps can pass for one of
+// four for a while, so opening at an earlier stretch could bring the wait back.
+fn Session.opening_for(self, gait: Gait) -> Int? {
+  var opening: Int? = none
+  for i, mark in @marks {
+    is_new = i == 0 or @marks[i - 1].gait != gait
+    if mark.gait == gait and is_new and @walk.landings[i].ending is none { opening = i + 1 }
+  }
+
+  opening
 }
 
 pub fn Session.is_walking(self) -> Bool { @has_started and @walk.ending is none }
