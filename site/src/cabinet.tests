@@ -1,7 +1,8 @@
 import json
-import test_tabs { BrowserTab, becomes_true, css, wait }
+import test_tabs { BrowserTab, becomes_true, css, role, wait }
 import ./helpers {
-  attribute, numbers_in, open_toy, print_count, strides_shown, verdict, wait_for_print,
+  attribute, go_back_to, look_at, numbers_in, open_toy, print_count, strides_shown, strides_up_to,
+  topple, verdict, verdict_detail, wait_for_nosedive, wait_for_print,
 }
 import ./rules/cast { Stride }
 import ./rules/nudge
@@ -29,8 +30,7 @@ test "a lasting limp is cast once, outlives a reload, and can be set up again" {
   score = numbers_in(attribute(tab, "#shelf-limp polyline", "points"))
   expect (score[15] - score[13]).abs().is_near(1.7 * 18.0, 2.0)
   tab.click("Set up the limp again")
-  expect tab.value("Left leg's weight") == "260"
-  expect becomes_true(15s, () => verdict(tab) == "Limp")
+  expect tab.value("Left leg's weight") == "260" and verdict(tab) == "Limp"
 }
 
 fn saved_strides(tab: BrowserTab, gait: Gait) -> List<Stride> {
@@ -53,17 +53,129 @@ test "a jig that was found by tilting is walked again, even after a reload" {
   tab.reload()
   tab.click("Set up the jig again")
   expect tab.value("Left leg's weight") == "260" and tab.value("Tilt") == "59"
-  expect print_count(tab) == 0
-  wait_for_print(tab, 10)
-  laid = strides_shown(tab)
+  expect verdict(tab) == "Jig"
+  laid = strides_up_to(tab, 10)
   expect laid.size == 10 and cast.size == 8
   expect any first in 0..=2 {
     every i in 0..8 { laid[first + i].is_near(F64(cast[i]), 3.0) }
   }
+}
 
-  // Ten prints are too few to name a jig from, so the caption has to wait for more.
-  expect verdict(tab) == "Finding its feet"
-  expect becomes_true(10s, () => verdict(tab) == "Jig")
+// Nudges it at this tilt, in tenths of a degree, and waits for the cast.
+fn collect_at(tab: BrowserTab, tilt: Int, gait: Gait) {
+  tab.type("Tilt", "{tilt}")
+  tab.click("Fast")
+  tab.press("n")
+  expect becomes_true(30s, () => tab.is_visible("Set up the {gait.name} again"))
+  tab.click("Normal")
+}
+
+fn caption(tab: BrowserTab) -> List<Text> {
+  [verdict(tab), verdict_detail(tab), attribute(tab, ".verdict", "data-gait")]
+}
+
+fn expect_name_up_to(tab: BrowserTab, name: Str, last: Int) {
+  for number in print_count(tab)..=last {
+    wait_for_print(tab, number)
+    expect verdict(tab) == name
+  }
+}
+
+test "a waddle that's set up again is named at once, but a nudge still has to find its feet" {
+  set_time_limit(120s)
+  tab = open_toy()
+  collect_at(tab, 44, :waddle)
+  tab.click("Pause")
+  tab.click("Set up the waddle again")
+  expect caption(tab) == ["Waddle", "Steady steps of 323 mm.", "waddle"]
+  expect_name_up_to(tab, "Waddle", 40)
+
+  tab.click("Nudge from the top")
+  expect print_count(tab) == 0
+  expect_name_up_to(tab, "Finding its feet", 9)
+  wait_for_print(tab, 10)
+  expect verdict(tab) == "Waddle"
+}
+
+test "a limp that's set up again is named at once, and limps on after going back" {
+  set_time_limit(120s)
+  tab = open_toy()
+  collect_at(tab, 64, :limp)
+  tab.click("Set up the limp again")
+  limp: List<Text> = ["Limp", "A long step of 383 mm, then a short one of 353 mm.", "limp"]
+  expect caption(tab) == limp
+  wait_for_print(tab, 30)
+  strides = strides_up_to(tab, 30)
+  expect strides[..10] == List.filled_by(10, i => if i % 2 == 0 { 383.0 } else { 353.0 })
+
+  go_back_to(tab, 21)
+  tab.click("Resume")
+  expect_name_up_to(tab, "Limp", 30)
+  expect caption(tab) == limp and strides_up_to(tab, 30) == strides
+}
+
+test "a jig that's set up again after a reload is named at once" {
+  set_time_limit(120s)
+  tab = open_toy()
+  collect_at(tab, 69, :jig)
+  tab.reload()
+  tab.click("Set up the jig again")
+  expect caption(tab) == ["Jig", "A dance that repeats every 8 steps.", "jig"]
+  expect print_count(tab) == 20
+  expect_name_up_to(tab, "Jig", 60)
+  expect strides_up_to(tab, 10)
+    == [347.0, 400.0, 363.0, 397.0, 349.0, 400.0, 358.0, 399.0, 347.0, 400.0]
+}
+
+test "a limp that's set up while looking back at a fall walks at once, at the chosen speed" {
+  set_time_limit(120s)
+  tab = open_toy()
+  collect_at(tab, 64, :limp)
+  topple(tab, 73)
+  tab.click("Slow")
+  look_at(tab, 15)
+  tab.click("Set up the limp again")
+  expect verdict(tab) == "Limp" and tab.value("Tilt") == "64" and tab.count(css(".dent")) == 0
+  expect tab.attribute("Look back", "aria-valuetext") == "Now"
+  expect tab.attribute("Slow", "aria-pressed") == "true" and not tab.is_disabled("Pause")
+
+  // A step takes about half a second, and so two on Slow.
+  expect print_count(tab) == 8
+  wait(5s)
+  expect print_count(tab) == 10
+}
+
+test "a scramble that's set up again opens on fresh clay, and meets its end" {
+  set_time_limit(120s)
+  tab = open_toy()
+  collect_at(tab, 72, :scramble)
+  tab.click("Set up the scramble again")
+  expect print_count(tab) == 0
+  expect_name_up_to(tab, "Finding its feet", 23)
+  wait_for_print(tab, 24)
+  expect verdict(tab) == "Scramble"
+  wait_for_nosedive(tab)
+  expect verdict_detail(tab).starts_with("After 27 steps,")
+}
+
+test "a cast that opens under way takes a flick and a knob, and goes back to before it opened" {
+  set_time_limit(120s)
+  tab = open_toy()
+  collect_at(tab, 44, :waddle)
+  tab.click("Set up the waddle again")
+  expect tab.count(css(".notch")) == 0
+  tab.press("f")
+  wait_for_print(tab, 7)
+  tab.type("Tilt", "45")
+  wait_for_print(tab, 8)
+  expect tab.count(css(".notch")) == 2
+  for step in [7, 8] { expect tab.is_visible(role(:img, "Touched in step {step}")) }
+
+  go_back_to(tab, 2)
+  expect verdict(tab) == "Finding its feet" and tab.value("Tilt") == "44"
+  tab.click("Resume")
+  wait_for_print(tab, 6)
+  expect caption(tab) == ["Waddle", "Steady steps of 323 mm.", "waddle"]
 }
 
 test "a cast that was saved with no start still opens, and is set up by a nudge" {

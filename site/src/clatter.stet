@@ -20,6 +20,7 @@ task sound_footfalls {
   restart on @last_print
 
   // Going back also changes the last print, but that's no footfall, and leaves the toy paused.
+  // A cast that opens under way does so just as a foot lands, so that one is heard.
   if play.is_paused { return }
   print = @last_print else return
   knock(min(440.0 * ((320.0 - F64(print.stride)) / 130.0).exp2(), 1400.0))

@@ -1,4 +1,4 @@
-import test_tabs { BrowserTab, css, wait }
+import test_tabs { BrowserTab, becomes_true, css, wait }
 import ./helpers { attribute, numbers_in, open_toy }
 
 with test_tabs
@@ -45,7 +45,20 @@ test "on a level ramp it only runs down, until a hand lifts its weights" {
   expect (joules(tab).hand - at_first.hand).is_near(0.41, 0.1)
 }
 
-test "all of the energy that a cast is set up with is the hand's" {
+test "all of the energy that a cast is set up with on fresh clay is the hand's" {
+  set_time_limit(120s)
+  tab = open_toy()
+  tab.type("Tilt", "72")
+  tab.click("Fast")
+  tab.click("Nudge")
+  expect becomes_true(30s, () => tab.is_visible("Set up the scramble again"))
+  expect joules(tab).slope > 5.0
+  tab.click("Set up the scramble again")
+  at_first = joules(tab)
+  expect at_first.hand == at_first.held > 3.0 and at_first.slope == 0.0 and at_first.lost == 0.0
+}
+
+test "a cast that opens under way has had the slope's energy for the steps that it has taken" {
   set_time_limit(120s)
   tab = open_toy()
   tab.click("Fast")
@@ -54,7 +67,10 @@ test "all of the energy that a cast is set up with is the hand's" {
   expect joules(tab).slope > 5.0
   tab.click("Set up the waddle again")
   at_first = joules(tab)
-  expect at_first.hand == at_first.held > 3.0 and at_first.slope == 0.0 and at_first.lost == 0.0
+
+  // Its 1.24 kg have come six strides of 323 mm down a slope of 4.4°, and a waddle loses it all.
+  expect at_first.hand == at_first.held > 3.0
+  expect at_first.slope == at_first.lost == 1.8
   wait(1s)
-  expect joules(tab).hand == at_first.hand and 1.0 < joules(tab).slope < 2.5
+  expect joules(tab).hand == at_first.hand and 1.0 < joules(tab).slope - at_first.slope < 2.5
 }

@@ -52,3 +52,16 @@ pub fn go_back_to(tab: BrowserTab, print: Int) {
   look_at(tab, print)
   tab.click("Go back to here")
 }
+
+// Each stride up to this print, worked out from where the slab has the prints as it's wound back.
+pub fn strides_up_to(tab: BrowserTab, last: Int) -> List<F64> {
+  var strides = List<F64>(), behind = 0.0
+  for number in 1..=last {
+    if tab.count(css("#print-{number}")) == 0 { look_at(tab, min(number + 8, last)) }
+    at = numbers_in(attribute(tab, "#print-{number}", "transform"))[0]
+    strides.push(at - behind)
+    behind = at
+  }
+
+  strides
+}

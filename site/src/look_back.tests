@@ -1,7 +1,7 @@
 import test_tabs { BrowserTab, becomes_true, css, wait }
 import ./helpers {
   attribute, look_at, look_at_now, numbers_in, open_toy, print_count, strides_shown, topple,
-  go_back_to, wait_for_nosedive, verdict, verdict_detail, wait_for_print,
+  go_back_to, strides_up_to, wait_for_nosedive, verdict, verdict_detail, wait_for_print,
 }
 
 with test_tabs
@@ -115,24 +115,12 @@ test "a nudge or a cast that's set up while looking begins a new story" {
   expect becomes_true(10s, () => tab.is_visible("Set up the waddle again"))
   tab.type("Tilt", "50")
   look_at(tab, 3)
-  (button, tilt) = each(("Nudge from the top", "50"), ("Set up the waddle again", "44"))
+  (button, tilt, opening) =
+    each(("Nudge from the top", "50", 0), ("Set up the waddle again", "44", 6))
   tab.click(button)
-  expect print_count(tab) == 0 and tab.value("Tilt") == tilt and not tab.is_disabled("Tilt")
+  expect print_count(tab) == opening and tab.value("Tilt") == tilt and not tab.is_disabled("Tilt")
   wait(1s)
-  expect print_count(tab) > 3 and tab.attribute("Look back", "aria-valuetext") == "Now"
-}
-
-// Each stride up to this print, worked out from where the slab has the prints as it's wound back.
-fn strides_up_to(tab: BrowserTab, last: Int) -> List<F64> {
-  var strides = List<F64>(), behind = 0.0
-  for number in 1..=last {
-    if tab.count(css("#print-{number}")) == 0 { look_at(tab, min(number + 8, last)) }
-    at = numbers_in(attribute(tab, "#print-{number}", "transform"))[0]
-    strides.push(at - behind)
-    behind = at
-  }
-
-  strides
+  expect print_count(tab) > opening + 3 and tab.attribute("Look back", "aria-valuetext") == "Now"
 }
 
 test "after a fall it can be taken back, to fall the same way, or to be saved by a tilt" {

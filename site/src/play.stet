@@ -41,7 +41,7 @@ pub fn nudge() {
 }
 
 pub fn retrace(cast: Cast) {
-  @current = Session.retracing(cast)
+  @current = Session.showing(cast)
   note_new_walk()
 }
 
