@@ -4,6 +4,7 @@ import widgets/toasts
 import ./play
 import ./rules/cast { Cast, cast_from }
 import ./rules/gait { Gait }
+import ./rules/walk { Walk }
 import ./stage/ramp { print_outline }
 import ./words
 
@@ -22,7 +23,11 @@ fn cast_of(gait: Gait) -> Cast? { @casts.value.first_where(cast => cast.gait == 
 task collect {
   restart on play.print_count
 
-  found = cast_from(play.current.walk) else return
+  collect_from(play.current.walk)
+}
+
+fn collect_from(walk: Walk) {
+  found = cast_from(walk) else return
   if cast_of(found.gait) is not none { return }
   @casts.change(it => it.push(found))
   toasts.show("A cast of this {found.gait.name} is in your cabinet.", kind: :success)
@@ -30,6 +35,9 @@ task collect {
 
 fn try_again(cast: Cast) {
   play.retrace(cast)
+
+  // The walk may open under way, and `collect` never sees the prints before that one.
+  for number in 1..play.print_count { collect_from(play.current.walk.as_at(number)) }
   Window.scroll_into_view("stage")
 }
 

@@ -5,7 +5,9 @@ import ./helpers {
   topple, verdict, verdict_detail, wait_for_nosedive, wait_for_print,
 }
 import ./rules/cast { Stride }
+import ./rules/helpers as rule_helpers { first_cast, walk_to }
 import ./rules/nudge
+import ./rules/session { Session }
 import ./rules/setup { Setup }
 
 with test_tabs
@@ -176,6 +178,35 @@ test "a cast that opens under way takes a flick and a knob, and goes back to bef
   tab.click("Resume")
   wait_for_print(tab, 6)
   expect caption(tab) == ["Waddle", "Steady steps of 323 mm.", "waddle"]
+}
+
+test "the prints that are skipped give the cast that they would have given if watched" {
+  set_time_limit(120s)
+
+  // Set up again, this jig passes for a limp from print 11 to print 18, and opens at print 19.
+  jig = first_cast(Setup { slope: 74, foot_curve: 126 }, :jig)
+  var watched = Session.retracing(jig)
+  walk_to(edit watched, 18)
+  limp = cast_from(watched.walk) else panic("the watched walk gives no cast")
+
+  tab = open_toy()
+  tab.store(:local, "casts", json.encode([jig]))
+  tab.click("Set up the jig again")
+  expect verdict(tab) == "Jig" and print_count(tab) == 19 and tally(tab) == "2 of 5 found"
+  tab.click("Set up the jig again")
+  expect tab.stored(:local, "casts") == json.encode([jig, limp]) and limp.gait == :limp
+  expect tab.count(css(".toast")) == 1
+}
+
+test "a jig that has broken up by its twentieth print isn't called one" {
+  set_time_limit(120s)
+  tab = open_toy()
+  tab.store(:local, "casts", json.encode([
+    first_cast(Setup { slope: 67, right_weight: 192 }, :jig),
+  ]))
+  tab.click("Set up the jig again")
+  expect print_count(tab) == 0
+  expect_name_up_to(tab, "Finding its feet", 20)
 }
 
 test "a cast that was saved with no start still opens, and is set up by a nudge" {
