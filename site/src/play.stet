@@ -41,6 +41,8 @@ pub fn nudge() {
 }
 
 pub fn retrace(cast: Cast) {
+  claim @current.is_walking() and not @is_paused and @looking_at is none and @pace == old @pace
+
   @current = Session.showing(cast)
   note_new_walk()
 }

@@ -58,7 +58,11 @@ pub fn Walk.setup(self) -> Setup { @toy.walker.setup }
 
 // The clay is smooth, and all of the toy's energy is from the hand that stood it there.
 pub spec fn Walk.is_fresh(self) -> Bool {
-  @trackway.prints.is_empty() and @ending is none and @toy.from_slope == 0 and @toy.lost == 0
+  @trackway.prints.is_empty()
+    and @touched_steps.is_empty()
+    and @ending is none
+    and @toy.from_slope == 0
+    and @toy.lost == 0
 }
 
 // Nothing that's recorded up to the earlier walk's last print has changed.
