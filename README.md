@@ -140,10 +140,16 @@ prints are never called a jig, since a gait is called repeating only when the re
 
 - Proved: each new cast has a start, taken from the walk's record of that landing. The toy had the
   cast's setup there, and no hand has touched it since.
-- Proved: setting it up gives a walking toy with that setup and that motion, on fresh clay, and all
-  of its energy is the hand's.
+- Proved: its walk starts with that setup and that motion, on fresh clay, and all of the toy's
+  energy is then the hand's. A scramble and a shuffle open right there.
+- Proved: a waddle, a limp or a jig that has a start opens under way just when a print of the
+  private walk has its name. It then has that name, its strides do repeat, and it has at most twenty
+  prints. The hand has given no more energy than at the start, and no step is notched.
+- Proved: either way the toy is walking, with the cast's setup, at "Now" and at the same speed.
 - Only tested, on random walks whose casts are saved and read back: that the same start then gives
-  the same strides.
+  the same strides; that a walk which opens under way is the very one that would have been watched
+  from its first step; and that a waddle or a limp always gets its name in time.
+- Only tested: which of the named prints it opens at, and that the skipped prints give their casts.
 
 ### The strip tells the story of the walk
 
