@@ -14,7 +14,7 @@ on its legs and its ramp.
 - **Follow the map** under the Tilt slider, which shows what these legs would do at every tilt.
   Its buttons give the gait that they name.
 - **Collect a cast** of each of the five gaits. Your browser keeps the first of each, and "Set up
-  again" walks its strides once more. A waddle, a limp or a jig opens already under way.
+  again" walks its strides once more. A waddle, a limp and most jigs open already under way.
 
 It's written in Stet, whose pages are experimental, and has been tried only in Chromium.
 
@@ -24,10 +24,16 @@ It's written in Stet, whose pages are experimental, and has been tried only in C
 
 ## Its rules
 
-They're in site/src/rules. A tick is 1/120 of a second. The proofs cover calls that return, so it's
-only tested that nothing panics. No proof covers what's drawn, or which values a view passes to a
-rule, so page tests read back the prints, the captions, the charts and the figures. No page
-test can aim the flicks for a stall, so a plain test reads that caption's words.
+They're in site/src/rules. The toy moves in ticks of 1/120 of a second. A touch is a flick, or a knob
+moving on the toy.
+
+The proofs are about the rules, and leave out most of the page around them. These are only tested:
+
+- That each control uses the right rule with the right values. For example, what "Set up again"
+  does with a cast is proved, but not that the button uses the cast on its shelf.
+- That the prints, the captions, the charts and the figures are drawn as the rules give them. The
+  caption for a stall is tested apart from the page, since no page test can aim the flicks for one.
+- That nothing crashes.
 
 "Random play" below is random skeletons on random ramps, with their knobs turned and their tails
 flicked at random, watched at every tick (rules/helpers.tests).
@@ -39,15 +45,15 @@ weight. A trip, in which a foot never gets clear after the legs cross, isn't a l
 print. Nor is a foot that comes down behind as the toy rocks back (walker.stet, walk.stet,
 trackway.stet, session.stet).
 
-- Proved: a tick that takes the legs through the angles of a landing adds one print. A tick adds
-  one only if the equations bring a foot down, and the weight then passes to that leg.
-- Proved: the calls that the page makes for time, a flick and a knob leave the earlier prints alone,
-  and the last two add none. The page starts a fresh session only as it opens, or sets the toy off,
-  and only "Go back to here" makes its call for going back.
+- Proved: each landing adds one print, and puts the weight on that leg. No other tick adds one.
+  The proof recognizes a landing by the angles of the legs.
+- Proved: time, a flick and a knob never change an earlier print, and a flick or a knob adds none.
+  The page gets fresh clay only as it opens or sets the toy off, and only "Go back to here" asks
+  for the walk to be taken back.
 - Proved: prints are numbered in order, alternate from the right foot and go downhill, and the toy
   stands in the newest. The strides add up to where each print is. Asking for a stretch of clay gives
   just the prints that are in it.
-- Only tested, in random play: that those angles are where the sole really meets the clay, and that
+- Only tested, in random play: that the sole really meets the clay at a landing's angles, and that
   the print is within 1 mm of that spot. If the foot skims in, it's somewhere along that tick's skim.
   Also that a free foot more than 50 mm deep means a fall within half a second, with no more prints.
 
@@ -65,17 +71,19 @@ A walk that has no pattern and isn't a shuffle is a scramble when all of these h
 2. One of its last ten strides is more than 3 mm longer than that foot's one before.
 3. Among its last twelve strides, two by the same foot differ by 15 mm or more.
 
-- Proved: those three names are given only to strides that repeat, and a limp's are long and short
-  by turns. The period goes with the name, and is the shortest pattern's.
+- Proved: "Waddle", "Limp" and "Jig" are given only to strides that repeat, and go by the shortest
+  pattern. A limp's strides are long and short by turns.
 - Proved: it's a shuffle just when the last eight strides are all under 80 mm. Otherwise even
   steps are always a waddle, and steps that repeat in pairs more than 3 mm apart are always a limp.
 - Proved: a scramble is named only 24 or more steps after the last touch, and never while each
   foot's strides are just dwindling.
 - Only tested: that two odd strides don't turn a steady walk into a jig, and that a jig which
   repeats exactly is never missed.
-- Proved: the prints give a cast just when one of the five gaits has been named at eight prints in a
-  row, sixteen or more steps after the last touch. The cast has that name and the last eight strides.
+- Proved: a cast is due just when one of the five gaits has been named at eight prints in a row, and
+  the last touch was sixteen or more steps ago. The cast has that name and the last eight strides.
   In a cast of a waddle or a limp, each stride is within 3 mm of that foot's one before.
+- Not proved: that the cabinet takes each cast that's due. On Fast it can miss one, and then take it
+  when you go back (REVIEWS.md).
 - Proved: the map's gait is named by the same rule, from the prints of a 60-step trial with hands
   off, and its strides are the last twelve. The tilt that's chosen for a gait is one where the map
   has it, and there's one whenever the map has it anywhere.
@@ -84,7 +92,8 @@ A walk that has no pattern and isn't a shuffle is a scramble when all of these h
   widest band; and that the cabinet keeps one cast of each gait, even with two tabs open.
 - Only tested, in Chromium: that every stride which the chart's caption counts is in sight, at any
   width from 320 px.
-- Checked as it's loaded: that a saved cast's numbers are in range.
+- Checked as it's loaded: that a saved cast's numbers are in range. If one isn't, the whole cabinet
+  opens empty.
 
 ### The dinosaur gains energy only from the slope or your hand
 
@@ -98,11 +107,12 @@ The equations propose each move, and the toy's account decides (toy.stet, walk.s
   would be too rich even at a standstill. The toy has then stalled and its walk is over, so it never
   hangs in mid-stride.
 - Proved: the hand is credited with just the energy that a flick or an adjustment adds. As time
-  passes, all that the hand does is move each knob toward its slider, by at most a notch a tick,
-  with the legs' angles and speeds left alone. Unless the walk ends, a knob arrives within 640 ticks
-  of its last turn. Once they all have, time brings nothing from the hand.
+  passes, the hand only eases each knob toward its slider, by at most 1 mm or 0.1° a tick, and never
+  pushes the legs. Unless the walk ends, a knob arrives within 640 ticks of its last turn. Once they
+  all have, the hand adds nothing until it's used again.
 - Only tested: the formula for the energy, against a separate model made of point masses; that a
-  notch costs the hand under 5 mJ in the first waddle; and that the ticks keep time with the clock.
+  knob's smallest move costs the hand under 5 mJ in the first waddle; and that the ticks keep time
+  with the clock.
 - Only tested, in random play: that the equations keep energy by themselves, apart from rounding. So
   the check trims at most 0.1 mJ, or ten times what rounding added, and refuses no move. The
   only stalls that have been found take four or more well-aimed flicks.
@@ -115,19 +125,20 @@ its trackway. If not, it's nudged from the top at the new tilt, with a notice. A
 as walking, and only that nudge ends its pause. If the toy isn't walking, a button only sets the
 tilt (session.stet, forecast.stet).
 
-- Proved: if the map's trial has a gait at a tilt, a walking toy that's given that tilt by a button
-  is foreseen to have that gait. It starts again only if easing was foreseen not to give it.
-  Otherwise its trackway is kept. A toy that isn't walking is never set going.
-- Only tested, on random walks: that what's foreseen, by walking a copy in private, is what then
-  comes as time passes.
+The page decides by a forecast, which it makes by walking a copy of the toy in private.
+
+- Proved: after a button is pressed on a walking toy, the forecast is the gait that the map has at
+  that tilt. The toy starts again only if the forecast for easing it wasn't that gait. Otherwise
+  its trackway is kept. A toy that isn't walking is never set going.
+- Only tested, on random walks: that the forecast comes true.
 
 ### "Set up again" walks a cast's strides
 
 Its walk starts on fresh clay with the cast's setup, and lays the cast's eight strides in order,
 each within 3 mm, among its first ten prints. It then walks on by gravity, and the caption names the
-new prints by the usual rules. For that, a cast keeps how the toy was moving as its left foot
-landed, eight or nine prints before the cast's last. One that was saved without that is set up by a
-nudge (cast.stet, walk.stet, session.stet).
+new prints by the usual rules. For that, a cast keeps a start, which is how the toy was moving as its
+left foot landed, eight or nine prints before the cast's last. One that was saved without a start is
+set up by a nudge (cast.stet, walk.stet, session.stet).
 
 A waddle, a limp or a jig opens part of the way into that walk, so that the caption names it at
 once. Its first twenty prints are walked in private, and it opens at the landing where the last
@@ -142,10 +153,12 @@ prints are never called a jig, since a gait is called repeating only when the re
   cast's setup there, and no hand has touched it since.
 - Proved: its walk starts with that setup and that motion, on fresh clay, and all of the toy's
   energy is then the hand's. A scramble and a shuffle open right there.
-- Proved: a waddle, a limp or a jig that has a start opens under way just when a print of the
-  private walk has its name. It then has that name, its strides do repeat, and it has at most twenty
-  prints. The hand has given no more energy than at the start, and no step is notched.
-- Proved: either way the toy is walking, with the cast's setup, at "Now" and at the same speed.
+- Proved: a waddle, a limp or a jig that has a start opens under way just when one of its first
+  twenty prints has that name, and it opens at such a print. Its strides do repeat there, though
+  the name may be gone by the next print. Skipping ahead adds no energy from the hand, and is no
+  touch.
+- Proved: wherever it opens, the toy is walking, with the cast's setup, at "Now" and at the speed
+  that you had set.
 - Only tested, on random walks whose casts are saved and read back: that the same start then gives
   the same strides; that a walk which opens under way is the very one that would have been watched
   from its first step; and that a waddle or a limp always gets its name in time.
@@ -193,9 +206,8 @@ very end, that it would have if nothing had been done after that landing. Only t
 start, removes prints. It makes no sound, and the casts, the speed and the sound's switch stay as
 they are (session.stet, walk.stet).
 
-- Proved: going back to a print gives exactly the session that the tick of its landing left, apart
-  from time that the clock still owed. That includes the toy, its balanced account, the knobs, the
-  last touch, and the prints, names and notches up to there.
+- Proved: going back to a print puts the walk exactly as it was just after that landing. That's the
+  toy, its balanced account, the knobs, the last touch, and the prints, names and notches up to there.
 - Proved: nothing that's done later changes that, whether it's time, a flick, a knob, a map's button
   that keeps the trackway, or going back to a later print first.
 - Only tested: that the clock then brings the same prints and the same end, at any frame rate.
