@@ -43,3 +43,57 @@ README.md allows each of these.
    whoever gets one of those jigs is stuck with it. The same goes for the scramble in the bug above.
    Its strides are 330, 372, 338, 372, 330, 372, 337 and 373 mm, which repeat every four to within
    1 mm. Set up again, it's a jig from print 12 to print 100, and never a scramble.
+
+## 2027-01-08, a second look, at 8ca2a1e
+
+Two more bugs, neither of which loses data or miscounts a print, and four more things for the owner
+to decide. The bug and the questions above are still open. Knobs that aren't named are as the page
+opens, and a skeleton is given as left weight, right weight, feet and tail.
+
+### What was tried
+
+- **Touch and other screens,** in Chromium's phone emulation and not on a real phone: dragging the
+  parts and the sliders by finger, phones held upright and sideways, and tablets.
+- **The built page, with a mouse.** Keys in the middle of a drag, Caps Lock, Ctrl+F, the browser's
+  Back button, hovering, and dark mode. After each of 2,000 random actions, the strip, the tally,
+  the sliders, the account and the cabinet agreed, and nothing crashed. A walk of 5,000 prints in
+  960 stretches ran at 58 frames a second.
+- **The words against the walk.** 3,000 random toys for up to 300 steps, a level ramp, the map at
+  the knobs' ends, and easing into its blanks. On 200 random skeletons, a nudge at each tilt that a
+  map's button offers gave that gait's cast.
+
+### Bug: on a phone held sideways, the stage fills the screen and won't scroll away
+
+- **Input.** Use a touch screen of 844 by 390 px. Nudge, wait for the waddle's cast, and tap "Set up
+  again". Then swipe up or down on the sky or the clay, to get back to the controls.
+- **Right answer.** The page scrolls, or some control stays in sight. Otherwise there's no plain way
+  to pause, nudge again or reach the cabinet.
+- **What it did.** The stage, at 820 by 394 px, covered the screen, with no button in sight. Swipes
+  on it didn't move the page at all. Only a swipe in the 12 px margin at the screen's side did. It
+  was the same at 915 by 412 px, and at 740 by 360 px, where 16 px more are left at the bottom.
+
+### Small bug: a stretch's hover label goes out of date
+
+- **Input.** Nudge at 4.4°, and at print 18 rest the mouse on the strip's green stretch. Leave it
+  there until print 28.
+- **Right answer.** "Waddle, prints 10 to 28". The ticket for the strip gives a stretch one label,
+  on hover and for a screen reader.
+- **What it did.** The label in sight still said "Waddle, prints 10 to 18", while the screen reader's
+  said 10 to 28. Moving off the stretch and back put it right.
+
+### For the owner to decide
+
+1. **Should "Scramble" say "don't repeat" of steps that do?** Nudge 195, 294, 104, 202 at 5.2°. It
+   settles into 360, 333, 366, 316, 354, 343, 360, 327, 365 and 320 mm, over and over. From print 90
+   to print 300 it's "Scramble", over "Uneven steps, which don't repeat." README.md ends a jig at
+   eight strides. Of 2,035 random toys that lasted, 5 were scrambles that repeat every 10 or 12.
+2. **Should the map say that a toy falls, when only its nudge does?** Nudge 320, 100, 30, 357 at
+   5.4°, and after print 30 move the tail's bead to 360. At print 400 it's dancing a jig, beside
+   "This skeleton falls at every tilt." The usual note, "Where there are none, it falls", was untrue
+   in the same way at 13 of 632 random blanks, where a toy that was eased in walked to print 300.
+3. **Is one short stride a shuffle?** README.md says that it takes the last eight, but the claim
+   lets a walk that has fewer be named from those. Nudge 195, 222, 28, 354 at 0.3°. It's "Shuffle" at
+   print 1, and the strip keeps that, though it goes on to waddle by 93 to 95 mm.
+4. **Should looking back be in sight of the stage on a short screen?** The ticket asked for that
+   only at 390 by 800 px. At 375 by 553 px, and at 667 by 375 px, the slider is over 900 px below
+   the stage, so you can't see the landing that you're choosing.
