@@ -1,4 +1,4 @@
-import test_tabs { BrowserTab, becomes_true, css, wait }
+import test_tabs { BrowserTab, becomes_true, css, open_blank_tab, wait }
 import ../helpers { attribute, look_at, look_at_now, numbers_in, open_toy, verdict }
 
 with test_tabs
@@ -162,4 +162,63 @@ test "no part can be dragged while looking back, even one that was already held"
   expect tab.count(css(".held")) == 0
   tab.pointer_up()
   expect tab.is_visible("Resume")
+}
+
+fn open_phone(width: Int, height: Int) -> BrowserTab {
+  tab = open_blank_tab()
+  tab.add_touch_screen()
+  tab.resize(width, height)
+  tab.visit("/")
+  tab.set_frame_rate(10)
+  tab
+}
+
+fn scrolled(tab: BrowserTab) -> F64 { -tab.bounding_box(css("main")).y }
+
+// Puts a finger on a point of the window, and slides it down. A step that aimed at the stage itself
+// would scroll it into view first.
+fn swipe(tab: BrowserTab, x: F64, y: F64, down: F64) {
+  top = scrolled(tab)
+  tab.finger_down(css("main"), x, top + y)
+  tab.finger_move(css("main"), x, top + y + down)
+  tab.finger_up()
+}
+
+// The finger starts these shares of the way across an element, and down it.
+fn swipe_on(tab: BrowserTab, selector: Str, down: F64, across: F64 = 0.5, below: F64 = 0.5) {
+  box = tab.bounding_box(css(selector))
+  swipe(tab, box.x + across * box.width, box.y + below * box.height, down)
+}
+
+test "a phone that's held sideways can be scrolled by its stage" {
+  set_time_limit(120s)
+  (width, height) = each((844, 390), (915, 412), (740, 360))
+  tab = open_phone(width, height)
+  tab.tap("Nudge")
+  expect becomes_true(20s, () => tab.is_visible("Set up the waddle again"))
+  tab.tap("Set up the waddle again")
+  wait(1s)
+  at_first = scrolled(tab)
+  swipe_on(tab, ".stage", -100.0, across: 0.2, below: 0.3)
+  after_sky = scrolled(tab)
+  expect after_sky > at_first + 50.0
+  swipe_on(tab, ".stage", 100.0, across: 0.4, below: 0.76)
+  expect scrolled(tab) < after_sky - 50.0
+  wait(1s)
+  expect verdict(tab) == "Waddle" and tab.count(css(".notch")) == 0
+}
+
+test "a finger drags a weight or the ramp's handle, and the page stays still" {
+  set_time_limit(120s)
+  (width, height) = each((844, 390), (390, 800))
+  tab = open_phone(width, height)
+  if width > height { tab.scroll_by(css("h1"), 0.0, 60.0) }
+  at_first = scrolled(tab)
+  swipe_on(tab, ".left .weight", -30.0)
+  expect tab.value("Left leg's weight") == "100" and scrolled(tab) == at_first
+
+  // An upright phone's stage is cropped, and has no handle.
+  if width < height { return }
+  swipe_on(tab, ".handle", -30.0)
+  expect tab.value("Tilt") == "80" and scrolled(tab) == at_first
 }
