@@ -1,3 +1,4 @@
+import random
 import test_tabs { BrowserTab, becomes_true, css, open_blank_tab, wait }
 import ../helpers { attribute, look_at, look_at_now, numbers_in, open_toy, verdict }
 
@@ -221,4 +222,67 @@ test "a finger drags a weight or the ramp's handle, and the page stays still" {
   if width < height { return }
   swipe_on(tab, ".handle", -30.0)
   expect tab.value("Tilt") == "80" and scrolled(tab) == at_first
+}
+
+// All that a finger could change about a toy that's waiting for its nudge.
+fn toy_shown(tab: BrowserTab) -> List<Text> { tab.texts(css(".slider .number, .verdict h2")) }
+
+fn is_holding(tab: BrowserTab) -> Bool { tab.count(css(".held")) > 0 }
+
+// Swipes from a point of the window, puts back whatever that dragged, and says whether it did drag.
+fn expect_drag_or_scroll(tab: BrowserTab, x: F64, y: F64) -> Bool {
+  (top, untouched) = (scrolled(tab), toy_shown(tab))
+  tab.finger_down(css("main"), x, top + y)
+  is_drag = is_holding(tab)
+  tab.finger_move(css("main"), x, top + y + if top > 60.0 { 40.0 } else { -40.0 })
+  expect is_holding(tab) == is_drag and (scrolled(tab) == top) == is_drag
+  if is_drag { tab.press("escape") }
+  tab.finger_up()
+  if toy_shown(tab) != untouched {
+    expect is_drag
+    tab.fire_event("Reset all", "click")
+  }
+
+  is_drag
+}
+
+test "a swipe from anywhere on the stage either drags a part or scrolls, and never does both" {
+  set_time_limit(5m)
+  (width, height) = each((844, 390), (390, 800))
+  tab = open_phone(width, height)
+  tab.scroll_by(css("h1"), 0.0, 60.0)
+  var dice = random.new(1), scrolls = 0
+
+  // It starts in the middle of each part, and then round its edge, where a near miss is likeliest.
+  for i in 0..tab.count(css(".halo")) {
+    for share in [0.0, 0.45, 0.55, 0.7] {
+      halo = tab.bounding_boxes(css(".halo"))[i]
+      reach = Vector.leaning(6.3 * dice.float()) * share * halo.width
+      (x, y) = (halo.x + halo.width / 2.0 + reach.x, halo.y + halo.height / 2.0 + reach.y)
+      if x < 12.0 or y >= F64(height) { continue }
+      expect expect_drag_or_scroll(tab, x, y) or share > 0.0
+    }
+  }
+
+  for _ in 0..8 {
+    stage = tab.bounding_box(css(".stage"))
+    (x, y) = (stage.width * dice.float(), stage.height * (0.15 + 0.75 * dice.float()))
+    if not expect_drag_or_scroll(tab, stage.x + x, stage.y + y) { scrolls += 1 }
+  }
+
+  expect scrolls >= 4
+}
+
+test "with one finger on a part and one on the sky, the page doesn't scroll" {
+  set_time_limit(120s)
+  tab = open_phone(844, 390)
+  weight = tab.bounding_box(css(".left .weight"))
+  points = [(weight.x + weight.width / 2.0, weight.y + weight.height / 2.0), (200.0, 200.0)]
+  for i in each([0, 1], [1, 0]) {
+    tab.finger_down(css("main"), points[i].0, points[i].1, finger: i + 1)
+  }
+
+  tab.finger_move(css("main"), 200.0, 120.0, finger: 2)
+  tab.finger_move(css("main"), points[0].0, points[0].1 - 30.0)
+  expect scrolled(tab) == 0.0 and tab.value("Left leg's weight") == "100"
 }
