@@ -1,5 +1,5 @@
 .stage { position: relative; overflow: hidden; border-radius: 14px; background: var(--night) }
-svg { display: block; width: 100%; aspect-ratio: 2000 / 960; touch-action: none; user-select: none }
+svg { display: block; width: 100%; aspect-ratio: 2000 / 960; user-select: none }
 
 /* This outline marks where a part is being eased to. */
 svg :global(.target) { fill: none; stroke: white; stroke-width: 4; stroke-dasharray: 9 9; pointer-events: none }
