@@ -1,4 +1,4 @@
-import test_tabs { BrowserTab, becomes_true, css, open_tab }
+import test_tabs { BrowserTab, becomes_true, css, open_blank_tab, open_tab }
 
 // A walk is the same at any frame rate, so the tests use a low one.
 pub fn open_toy() -> BrowserTab {
@@ -65,3 +65,32 @@ pub fn strides_up_to(tab: BrowserTab, last: Int) -> List<F64> {
 
   strides
 }
+
+pub fn open_phone(width: Int, height: Int) -> BrowserTab {
+  tab = open_blank_tab()
+  tab.add_touch_screen()
+  tab.resize(width, height)
+  tab.visit("/")
+  tab.set_frame_rate(10)
+  tab
+}
+
+pub fn scrolled(tab: BrowserTab) -> F64 { -tab.bounding_box(css("main")).y }
+
+// Puts a finger on a point of the window, and slides it down. A step that aimed at the stage itself
+// would scroll it into view first.
+fn swipe(tab: BrowserTab, x: F64, y: F64, down: F64) {
+  top = scrolled(tab)
+  tab.finger_down(css("main"), x, top + y)
+  tab.finger_move(css("main"), x, top + y + down)
+  tab.finger_up()
+}
+
+// The finger starts these shares of the way across an element, and down it.
+pub fn swipe_on(tab: BrowserTab, selector: Str, down: F64, across: F64 = 0.5, below: F64 = 0.5) {
+  box = tab.bounding_box(css(selector))
+  swipe(tab, box.x + across * box.width, box.y + below * box.height, down)
+}
+
+// All that a finger could change about a toy that isn't moving.
+pub fn toy_shown(tab: BrowserTab) -> List<Text> { tab.texts(css(".slider .number, .verdict h2")) }

@@ -1,6 +1,9 @@
 import random
-import test_tabs { BrowserTab, becomes_true, css, open_blank_tab, wait }
-import ../helpers { attribute, look_at, look_at_now, numbers_in, open_toy, verdict }
+import test_tabs { BrowserTab, becomes_true, css, wait }
+import ../helpers {
+  attribute, look_at, look_at_now, numbers_in, open_phone, open_toy, scrolled, swipe_on, toy_shown,
+  verdict,
+}
 
 with test_tabs
 
@@ -165,32 +168,6 @@ test "no part can be dragged while looking back, even one that was already held"
   expect tab.is_visible("Resume")
 }
 
-fn open_phone(width: Int, height: Int) -> BrowserTab {
-  tab = open_blank_tab()
-  tab.add_touch_screen()
-  tab.resize(width, height)
-  tab.visit("/")
-  tab.set_frame_rate(10)
-  tab
-}
-
-fn scrolled(tab: BrowserTab) -> F64 { -tab.bounding_box(css("main")).y }
-
-// Puts a finger on a point of the window, and slides it down. A step that aimed at the stage itself
-// would scroll it into view first.
-fn swipe(tab: BrowserTab, x: F64, y: F64, down: F64) {
-  top = scrolled(tab)
-  tab.finger_down(css("main"), x, top + y)
-  tab.finger_move(css("main"), x, top + y + down)
-  tab.finger_up()
-}
-
-// The finger starts these shares of the way across an element, and down it.
-fn swipe_on(tab: BrowserTab, selector: Str, down: F64, across: F64 = 0.5, below: F64 = 0.5) {
-  box = tab.bounding_box(css(selector))
-  swipe(tab, box.x + across * box.width, box.y + below * box.height, down)
-}
-
 test "a phone that's held sideways can be scrolled by its stage" {
   set_time_limit(120s)
   (width, height) = each((844, 390), (915, 412), (740, 360))
@@ -223,9 +200,6 @@ test "a finger drags a weight or the ramp's handle, and the page stays still" {
   swipe_on(tab, ".handle", -30.0)
   expect tab.value("Tilt") == "80" and scrolled(tab) == at_first
 }
-
-// All that a finger could change about a toy that's waiting for its nudge.
-fn toy_shown(tab: BrowserTab) -> List<Text> { tab.texts(css(".slider .number, .verdict h2")) }
 
 fn is_holding(tab: BrowserTab) -> Bool { tab.count(css(".held")) > 0 }
 

@@ -20,7 +20,11 @@ pub view Stage() {
 
   // A finger scrolls the page unless a part is held. That can't be left to each part, since
   // `touch-action` does nothing inside an SVG, and a near miss takes hold without touching it.
-  <div class="stage" id="stage" on.touchmove={if hand.held_part is not none { event.prevent_default() }}>
+  <div
+    class="stage"
+    id="stage"
+    on.touchmove={if hand.held_part is not none { event.prevent_default() }}
+  >
     <Verdict/>
     <svg
       viewBox="0 0 {width} {height}"
