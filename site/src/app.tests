@@ -158,10 +158,10 @@ test "on every slider, a swipe that scrolls changes nothing, and a slide or a ta
     }
 
     // The page follows a sliding finger before it's lifted.
-    top = scrolled(tab)
-    width = tab.bounding_box(slider).width
-    tab.finger_down(slider, 0.7 * width, 10.0)
-    tab.finger_move(slider, 0.0, 20.0)
+    (box, top) = (tab.bounding_box(slider), scrolled(tab))
+    y = top + box.y + box.height / 2.0
+    tab.finger_down(css("main"), box.x + 0.7 * box.width, y)
+    tab.finger_move(css("main"), box.x, y + 10.0)
     least = attribute(tab, "#{id}", "min")
     expect tab.value(slider) == least and scrolled(tab) == top
     said_at_least = tab.attribute(slider, "aria-valuetext")

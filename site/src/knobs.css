@@ -5,7 +5,7 @@
 .knob-tail_weight { --metal: var(--bead) }
 
 /* Each slider is a weight on a dowel, in the color of the part that it moves. */
-input {
+.dowel {
   grid-column: 1 / -1;
   width: 100%;
   height: 1.75rem;
@@ -18,9 +18,9 @@ input {
   cursor: grab;
 }
 
-input:disabled { opacity: 0.5; cursor: not-allowed }
+.dowel:disabled { opacity: 0.5; cursor: not-allowed }
 
-input::-webkit-slider-thumb {
+.dowel::-webkit-slider-thumb {
   appearance: none;
   width: 16px;
   height: 24px;
@@ -30,7 +30,7 @@ input::-webkit-slider-thumb {
   box-shadow: none;
 }
 
-input::-moz-range-thumb {
+.dowel::-moz-range-thumb {
   width: 12px;
   height: 20px;
   border: 2px solid #4b2e15;

@@ -1,5 +1,6 @@
 // The sliders for the ramp and the skeleton.
 import ./play
+import ./range_input { RangeInput }
 import ./rules/setup { Knob, Setup }
 import ./tilt_map { TiltMap }
 import ./words
@@ -53,15 +54,15 @@ view Slider(knob: Knob) {
   <div class="slider knob-{knob.name}">
     <label for="knob-{knob.name}">{label_of(knob)}</label>
     <span class="note number" aria-hidden="true">{describe(knob, @wanted)}</span>
-    <input
-      type="range"
+    <RangeInput
+      class="dowel"
       id="knob-{knob.name}"
       min={knob.least}
       max={knob.most}
-      value={@wanted}
+      position={@wanted}
       aria-valuetext={describe(knob, @wanted)}
       disabled={play.is_looking}
-      on.input={play.turn(knob, value)}
+      on.slide={play.turn(knob, value)}
     />
   </div>
 }

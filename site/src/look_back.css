@@ -7,7 +7,7 @@
 
 .look-back > :global(.strip) { grid-area: strip }
 label { grid-area: label; font-weight: normal }
-input { grid-area: slider; width: 100%; height: 1.6rem; min-height: 0; margin: 0 }
+.place { grid-area: slider; width: 100%; height: 1.6rem; min-height: 0; margin: 0 }
 span { grid-area: now }
 button { grid-area: button; justify-self: center }
 

@@ -1,6 +1,7 @@
 // The controls for looking at an earlier print, and for going back to it.
 import icons { Icon }
 import ./play
+import ./range_input { RangeInput }
 import ./strip { Strip }
 import ./words
 
@@ -18,17 +19,17 @@ pub view LookBack() {
   <div class="look-back">
     <Strip/>
     <label class="note" for="look-back">"Look back"</label>
-    <input
-      type="range"
+    <RangeInput
+      class="place"
       id="look-back"
       min="1"
       max={@now}
-      value={@place}
+      position={@place}
       aria-valuetext={
         if play.is_looking { words.print_of(@place, play.print_count) } else { "Now" }
       }
       disabled={play.print_count == 0}
-      on.input={play.look_at(value)}
+      on.slide={play.look_at(value)}
     />
     <span class="note" aria-hidden="true">"Now"</span>
     <button
