@@ -287,3 +287,24 @@ test "two tabs that find gaits at the same time keep one cast of each" {
   for tab in tabs { expect tally(tab) == "{count} of 5 found" }
   expect tabs.sum(tab => tab.count(css(".toast"))) == count
 }
+
+test "a scramble that only just lasts is cast at any frame rate, and going back adds nothing" {
+  set_time_limit(120s)
+  tab = open_toy()
+  tab.set_frame_rate(each(5, 60))
+  tab.type("Right leg's weight", "260")
+  tab.type("Tilt", "57")
+  tab.click("Fast")
+  tab.click("Nudge")
+  expect becomes_true(20s, () => print_count(tab) >= 45)
+  tab.click("Pause")
+  expect tab.is_visible(role(:button, "Scramble, prints 24 to 31")) and tally(tab) == "2 of 5 found"
+  expect saved_strides(tab, :scramble) == [330, 372, 338, 372, 330, 372, 337, 373]
+  expect saved_strides(tab, :jig) == [372, 337, 373, 330, 372, 337, 373, 330]
+
+  expect becomes_true(20s, () => tab.count(css(".toast")) == 0)
+  saved = tab.stored(:local, "casts")
+  go_back_to(tab, 31)
+  wait(1s)
+  expect tab.stored(:local, "casts") == saved and tab.count(css(".toast")) == 0
+}
