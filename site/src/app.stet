@@ -20,6 +20,9 @@ claim never uses Session.new except [play.first_session]
 // Only its own button takes the walk back.
 claim never uses play.go_back except [look_back.go_back]
 
+// Only laying prints changes the cabinet, so looking back and going back never do.
+claim never uses Storage.set except [play.keep_time, cabinet.try_again]
+
 view Page() {
   <main on.keydown={if event.key == "Escape" { hand.cancel() } else { toolbar.hear_key(event) }}>
     <header>

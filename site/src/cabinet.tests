@@ -1,4 +1,5 @@
 import json
+import random
 import test_tabs { BrowserTab, becomes_true, css, role, wait }
 import ./helpers {
   attribute, go_back_to, look_at, numbers_in, open_toy, print_count, strides_shown, strides_up_to,
@@ -307,4 +308,48 @@ test "a scramble that only just lasts is cast at any frame rate, and going back 
   go_back_to(tab, 31)
   wait(1s)
   expect tab.stored(:local, "casts") == saved and tab.count(css(".toast")) == 0
+}
+
+// The first cast of each gait in a nudge's first prints, found by stopping at every one of them.
+fn casts_due(setup: Setup, prints: Int) -> List<Cast> {
+  var walk = nudge.nudged(setup), due = List<Cast>()
+  while walk.trackway.prints.size < prints and walk.take_step() {
+    found = cast_from(walk) else continue
+    if due.all(cast => cast.gait != found.gait) { due.push(found) }
+  }
+
+  due
+}
+
+test "whatever the walk, the speed and the frames, the cabinet has just the casts that were due" {
+  set_time_limit(120s)
+  var dice = random.new(each(0..8))
+  setup = Setup { slope: 50 + dice.below(20), right_weight: 170 + dice.below(100) }
+  tab = open_toy()
+  tab.type("Tilt", "{setup.slope}")
+  tab.type("Right leg's weight", "{setup.right_weight}")
+  tab.click("Nudge")
+  for _ in 0..8 {
+    tab.click(if dice.below(4) == 0 { "Normal" } else { "Fast" })
+    tab.set_frame_rate(3 + dice.below(5))
+    wait(1500ms)
+    expect (tab.stored(:local, "casts") else "[]")
+      == json.encode(casts_due(setup, print_count(tab)))
+  }
+}
+
+test "looking back and going back add nothing, even to a cabinet that another tab has emptied" {
+  set_time_limit(120s)
+  tab = open_toy()
+  collect_at(tab, 44, :waddle)
+  wait(3s)
+  tab.click("Pause")
+  tab.store(:local, "casts", "[]")
+  for print in reverse 15..=print_count(tab) {
+    go_back_to(tab, print)
+    expect tally(tab) == "0 of 5 found"
+  }
+
+  tab.click("Resume")
+  expect becomes_true(3s, () => tally(tab) == "1 of 5 found")
 }
