@@ -1,10 +1,8 @@
-// The collection of casts, one for each gait, which the browser keeps between visits.
-import storage
-import widgets/toasts
+// The shelves that show the casts, one for each gait.
+import ./collection { cast_of }
 import ./play
-import ./rules/cast { Cast, cast_from }
+import ./rules/cast { Cast }
 import ./rules/gait { Gait }
-import ./rules/walk { Walk }
 import ./stage/ramp { print_outline }
 import ./words
 
@@ -16,28 +14,11 @@ const shelves: List<(Gait, Text)> = [
   (:shuffle, "How little slope can it live on?"),
 ]
 
-live casts = storage.slot("casts", List<Cast>())
-
-fn cast_of(gait: Gait) -> Cast? { @casts.value.first_where(cast => cast.gait == gait) }
-
-task collect {
-  restart on play.print_count
-
-  collect_from(play.current.walk)
-}
-
-fn collect_from(walk: Walk) {
-  found = cast_from(walk) else return
-  if cast_of(found.gait) is not none { return }
-  @casts.change(it => it.push(found))
-  toasts.show("A cast of this {found.gait.name} is in your cabinet.", kind: :success)
-}
-
 fn try_again(cast: Cast) {
   play.retrace(cast)
 
-  // The walk may open under way, and `collect` never sees the prints before that one.
-  for number in 1..play.print_count { collect_from(play.current.walk.as_at(number)) }
+  // The walk may open under way, with prints that the clock never laid.
+  collection.collect(play.current.walk, 0)
   Window.scroll_into_view("stage")
 }
 

@@ -1,5 +1,6 @@
 // The toy that's on the page, and the clock that drives it.
 import widgets/toasts
+import ./collection
 import ./rules/cast { Cast }
 import ./rules/gait { Gait, read_gait }
 import ./rules/session { Session }
@@ -148,9 +149,11 @@ task keep_time {
   var last_frame = await Window.next_frame()
   loop {
     now = await Window.next_frame()
+    seen = @print_count
 
     // A hidden tab gets no frames, so a long gap counts as a short one.
     @current.pass(min(now - last_frame, 250.0) / 1000.0 * @pace.rate)
+    collection.collect(@current.walk, seen)
     last_frame = now
   }
 }
