@@ -1,7 +1,7 @@
 // The shelves that show the casts, one for each gait.
 import ./collection { cast_of }
 import ./play
-import ./rules/cast { Cast }
+import ./rules/cast { Cast, casts_after }
 import ./rules/gait { Gait }
 import ./stage/ramp { print_outline }
 import ./words
@@ -18,7 +18,7 @@ fn try_again(cast: Cast) {
   play.retrace(cast)
 
   // The walk may open under way, with prints that the clock never laid.
-  collection.collect(play.current.walk, 0)
+  collection.collect(casts_after(play.current.walk, 0))
   Window.scroll_into_view("stage")
 }
 

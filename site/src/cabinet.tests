@@ -5,8 +5,8 @@ import ./helpers {
   attribute, go_back_to, look_at, numbers_in, open_toy, print_count, strides_shown, strides_up_to,
   topple, verdict, verdict_detail, wait_for_nosedive, wait_for_print,
 }
-import ./rules/cast { Stride, cast_from }
-import ./rules/helpers as rule_helpers { first_cast, walk_to }
+import ./rules/cast { Stride }
+import ./rules/helpers as rule_helpers { cast_from, first_cast, walk_to }
 import ./rules/nudge
 import ./rules/session { Session }
 import ./rules/setup { Setup }

@@ -1,7 +1,7 @@
 // The toy that's on the page, and the clock that drives it.
 import widgets/toasts
 import ./collection
-import ./rules/cast { Cast }
+import ./rules/cast { Cast, casts_after }
 import ./rules/gait { Gait, read_gait }
 import ./rules/session { Session }
 import ./rules/setup { Knob, Setup, Slope }
@@ -153,7 +153,7 @@ task keep_time {
 
     // A hidden tab gets no frames, so a long gap counts as a short one.
     @current.pass(min(now - last_frame, 250.0) / 1000.0 * @pace.rate)
-    collection.collect(@current.walk, seen)
+    collection.collect(casts_after(@current.walk, seen))
     last_frame = now
   }
 }

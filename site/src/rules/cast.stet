@@ -69,28 +69,54 @@ fn take_cast(prints: [Print], touched_at: Size, setup: Setup) -> Cast? {
   Cast { gait: now, setup, strides }
 }
 
-pub fn cast_from(walk: Walk) -> Cast? {
-  spec prints = walk.trackway.prints
-  claim take_cast(prints, walk.touched_at, walk.setup())
+// The cast that was due as this print landed, whatever has happened since.
+pub fn cast_at(walk: Walk, number: Int) -> Cast? {
+  require 1 <= number <= walk.trackway.prints.size
+  spec then = walk.as_at(number)
+  claim take_cast(then.trackway.prints, then.touched_at, then.setup())
     == if result is some(cast) { some(Cast { ..cast, start: none }) } else { none }
 
   // It starts eight or nine prints back, with this setup, and no hand has touched the toy since.
   claim if result is some(cast) {
     cast.start is some(start) and any i, landing in walk.landings {
       landed = landing.toy.walker
-      8 <= prints.size - (i + 1) <= 9
+      8 <= number - (i + 1) <= 9
         and landed.stance == :left
-        and i + 1 > walk.touched_at
+        and i + 1 > then.touched_at
         and landed.setup == cast.setup
         and identical(start.motion, landed.motion)
-        and start.at == landed.head_start + prints[i].at
+        and start.at == landed.head_start + walk.trackway.prints[i].at
     }
   }
 
-  cast = try take_cast(walk.trackway.prints, walk.touched_at, walk.setup())
+  last = walk.landings[number - 1]
+  cast = try take_cast(walk.trackway.prints[..number], last.touched_at, last.toy.walker.setup)
 
   // The left foot lays the even prints.
-  number = (walk.trackway.prints.size - prints_in_a_cast) / 2 * 2
-  landed = walk.landings[number - 1].toy.walker
+  landed = walk.landings[(number - prints_in_a_cast) / 2 * 2 - 1].toy.walker
   Cast { ..cast, start: Start { motion: landed.motion, at: landed.head_start + landed.foot } }
+}
+
+// The casts that were due at the prints after the first `seen`, of which one frame can lay several.
+pub fn casts_after(walk: Walk, seen: Size) -> List<Cast> {
+  require seen <= walk.trackway.prints.size
+
+  // None is missed, and none is made up.
+  claim every number in seen + 1..=walk.trackway.prints.size {
+    if cast_at(walk, number) is some(due) { result.any(cast => identical(cast, due)) }
+  }
+
+  claim every cast in result {
+    any number in seen + 1..=walk.trackway.prints.size {
+      identical(cast_at(walk, number), some(cast))
+    }
+  }
+
+  walk.trackway.prints[seen..].filter_map(print => cast_at(walk, print.number))
+}
+
+// So it makes no difference where a frame ends.
+pub proof fn a_cast_stays_due(later: Walk, earlier: Walk, number: Int) {
+  require later.continues(earlier) and 1 <= number <= earlier.trackway.prints.size
+  claim identical(cast_at(later, number), cast_at(earlier, number))
 }

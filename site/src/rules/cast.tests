@@ -1,5 +1,5 @@
 import random
-import ./helpers { first_cast, random_setup, walk_to }
+import ./helpers { cast_from, first_cast, random_setup, walk_to }
 import ./mechanics { Pair }
 import ./nudge
 import ./session { Session }

@@ -1,10 +1,11 @@
 import random
-import ./cast { Cast, cast_from }
+import ./cast { Cast, cast_at }
 import ./gait { Gait }
 import ./nudge
 import ./session { Session }
 import ./setup { Knob, Setup }
 import ./trackway { Print }
+import ./walk { Walk }
 import ./walker { Walker, tick_seconds, ticks_a_second }
 
 // What one tick of a session did. The hand first eases the toy from `before` to `eased`, and the
@@ -93,6 +94,9 @@ pub fn walk_to(edit session: Session, number: Int) {
     session.pass(tick_seconds)
   }
 }
+
+// The cast that was due at a walk's newest print.
+pub fn cast_from(walk: Walk) -> Cast? { cast_at(walk, try walk.trackway.prints.last()?.number) }
 
 // The cast of this gait that a nudge puts in an empty cabinet.
 pub fn first_cast(setup: Setup, gait: Gait) -> Cast {
