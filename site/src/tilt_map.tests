@@ -8,6 +8,14 @@ with test_tabs
 
 const notice = "It wouldn't have got there from this walk, so it starts again from the top."
 
+const usual_note = "This skeleton's strides at each tilt, 60 steps after a nudge."
+  + " Where there are none, a nudged toy doesn't get that far."
+
+const blank_note = "After a nudge, this skeleton doesn't last 60 steps at any tilt."
+  + " Try higher weights, or rounder feet."
+
+fn note(tab: BrowserTab) -> Text { tab.texts(css(".shortcuts + .note"))[0] }
+
 fn tilt_drawn(tab: BrowserTab) -> F64? { numbers_in(attribute(tab, "#tilt", "transform")).last() }
 
 test "the map shows the stride that the toy takes, under the marker for its tilt" {
@@ -124,6 +132,23 @@ test "a skeleton that can't walk at all gets advice in place of a map" {
   tab.type("Curve of the feet", "20")
   tab.type("Tail's bead", "360")
   wait(1s)
-  expect tab.has_text(css("main"), "This skeleton falls at every tilt.")
+  expect note(tab) == blank_note
   expect tab.is_disabled("Tilt for a waddle")
+}
+
+test "a blank map speaks only of a nudge, since a toy that's eased there may walk on" {
+  set_time_limit(120s)
+  tab = open_toy()
+  wait(1s)
+  expect note(tab) == usual_note
+  tab.type("Left leg's weight", "320")
+  tab.type("Right leg's weight", "100")
+  tab.type("Curve of the feet", "30")
+  tab.type("Tail's bead", "357")
+  tab.type("Tilt", "54")
+  tab.click("Nudge")
+  wait_for_print(tab, 30)
+  tab.type("Tail's bead", "360")
+  wait_for_print(tab, 100)
+  expect not tab.is_disabled("Pause") and note(tab) == blank_note
 }
