@@ -1,8 +1,11 @@
+import random
 import test_tabs { BrowserTab, becomes_true, css, wait }
 import ./helpers {
   attribute, look_at_now, numbers_in, open_toy, print_count, verdict, verdict_detail,
   wait_for_print,
 }
+import ./rules/helpers as rule_helpers { random_setup, walk_to }
+import ./rules/session { Session }
 
 with test_tabs
 
@@ -151,4 +154,30 @@ test "a blank map speaks only of a nudge, since a toy that's eased there may wal
   tab.type("Tail's bead", "360")
   wait_for_print(tab, 100)
   expect not tab.is_disabled("Pause") and note(tab) == blank_note
+}
+
+test "whatever the skeleton, the blanks and the note say just what a nudge on the page does" {
+  set_time_limit(5m)
+  var dice = random.new(each(0..4))
+
+  // Half of these are about as tail-heavy as a skeleton can be, and still walk.
+  legs = each(random_setup(edit dice), Setup {
+    left_weight: 320,
+    right_weight: 100,
+    foot_curve: 30,
+    tail_weight: 360 - dice.below(6),
+  })
+
+  tab = open_toy()
+  for knob in Knob.all { tab.type(css("#knob-{knob.name}"), "{legs.get(knob)}") }
+  wait(1s)
+  var does_any_last = false
+  for slope in 0..=Knob.slope.most {
+    var session = Session.nudged(Setup { ..legs, slope })
+    walk_to(edit session, 60)
+    expect (tab.count(css("#tilt-{slope}")) == 1) == session.is_walking()
+    if session.is_walking() { does_any_last = true }
+  }
+
+  expect note(tab) == if does_any_last { usual_note } else { blank_note }
 }
