@@ -65,10 +65,11 @@ pub view TiltMap() {
   </div>
   <p class="note">
     if @is_complete and @longest_stride == 0 {
-      "This skeleton falls at every tilt. Try higher weights, or rounder feet."
+      "After a nudge, this skeleton doesn't last {forecast.trial_steps} steps at any tilt. "
+      "Try higher weights, or rounder feet."
     } else {
       "This skeleton's strides at each tilt, {forecast.trial_steps} steps after a nudge. "
-      "Where there are none, it falls."
+      "Where there are none, a nudged toy doesn't get that far."
     }
   </p>
 }
