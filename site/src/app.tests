@@ -173,3 +173,27 @@ test "on every slider, a swipe that scrolls changes nothing, and a slide or a ta
     expect tab.attribute(slider, "aria-valuetext") != said_at_least
   }
 }
+
+test "at any width from 320 px, what's in a panel keeps inside its margins" {
+  set_time_limit(5m)
+  tab = open_toy()
+  tab.click("Nudge")
+  wait(10s)
+  tab.click("Pause")
+  panels = [".tracks", ".energy", ".cabinet", ":has(#knob-slope)", ":has(#knob-left_weight)"]
+  expect tab.count(css(".panel")) == panels.size
+  var width = 320
+  while width < 1500 {
+    tab.resize(width, 640)
+    for panel in panels {
+      // A panel's border and padding come to 18.6 px.
+      outer = tab.bounding_box(css(".panel{panel}"))
+      (left, right) = (outer.x + 18.5, outer.x + outer.width - 18.5)
+      boxes = tab.bounding_boxes(css(".panel{panel} :is(div, p, span, label, input, button, svg)"))
+      spills = boxes.count(box => box.x < left or box.x + box.width > right)
+      expect (width, panel, spills) == (width, panel, 0)
+    }
+
+    width += width / 16
+  }
+}
