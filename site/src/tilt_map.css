@@ -6,6 +6,6 @@ rect { shape-rendering: crispEdges }
 .marker { stroke: var(--muted-foreground); stroke-dasharray: 2 3 }
 text { fill: var(--muted-foreground); font-size: 10.5px }
 
-.shortcuts { display: flex; gap: 0.35rem }
+.shortcuts { display: flex; flex-wrap: wrap; gap: 0.35rem }
 button { flex: auto; border: 1px solid; border-radius: 1rem; background: none; color: var(--gait); font-weight: 600 }
 button:enabled:hover { background: var(--gait); color: var(--sheet) }
