@@ -144,3 +144,24 @@ test "a walk of 1,000 prints fits at 320 px, with each stretch and notch at its 
 fn x_of(print: F64, count: Int, strip: BoundingBox) -> F64 {
   strip.x + strip.width * (print - 1.0) / F64(count)
 }
+
+fn tips(tab: BrowserTab) -> List<Text> { tab.texts(role(:tooltip)) }
+
+// Rests the mouse this share of the way along the strip.
+fn rest_at(tab: BrowserTab, share: F64) {
+  tab.point_at(css(".strip"), share * tab.bounding_box(css(".strip")).width, 16.0)
+}
+
+test "the label under a resting mouse keeps up with its stretch, and goes with it" {
+  set_time_limit(120s)
+  tab = open_toy()
+  tab.click("Nudge")
+  wait_for_print(tab, 18)
+  rest_at(tab, 0.98)
+  wait_for_print(tab, 28)
+  expect tips(tab) == ["Waddle, prints 10 to 28"]
+  tab.press("n")
+  expect tips(tab) == []
+  wait_for_print(tab, 5)
+  expect not tips(tab).any(tip => tip.contains("Waddle"))
+}
