@@ -165,3 +165,79 @@ test "the label under a resting mouse keeps up with its stretch, and goes with i
   wait_for_print(tab, 5)
   expect not tips(tab).any(tip => tip.contains("Waddle"))
 }
+
+// On this ramp a stretch grows, gives way to another, and is renamed or swallowed by the fall.
+test "all through a walk, a label in sight says what its stretch is called, and is over it" {
+  set_time_limit(5m)
+  tab = open_toy()
+  tab.type("Tilt", each("72", "73"))
+  tab.click("Nudge")
+  wait_for_print(tab, 3)
+  uses_keys = each(false, true)
+  if uses_keys { tab.press_in("Look back", "shift+tab") } else { rest_at(tab, 0.9) }
+  while verdict(tab) != "Nosedive!" {
+    wait(1s)
+    owner = css(if uses_keys { ".stretch:focus" } else { ".stretch:hover" })
+    expect tips(tab) == [tab.name_of(owner)]
+    (tip, stretch) = (tab.bounding_box(role(:tooltip)), tab.bounding_box(owner))
+    expect stretch.x < tip.x + tip.width / 2.0 < stretch.x + stretch.width
+  }
+}
+
+test "a label goes when a fall swallows its stretch, with no hand on the page" {
+  set_time_limit(120s)
+  tab = open_toy()
+  tab.type("Tilt", "71")
+  tab.click("Nudge")
+  wait_for_print(tab, 26)
+  tab.type("Tilt", "80")
+  wait_for_print(tab, 28)
+  tab.press_in("Look back", "shift+tab")
+  expect tips(tab) == [tab.name_of(css(".stretch:focus"))]
+  wait_for_nosedive(tab)
+  expect tab.count(css(".stretch:focus")) == 0 and tips(tab) == []
+}
+
+test "a label waits for the mouse to rest, stays under it, and goes at a press, a key or a scroll" {
+  set_time_limit(120s)
+  tab = open_toy()
+  tab.click("Nudge")
+  wait_for_print(tab, 12)
+  tab.press("f")
+  tab.click("Pause")
+  (first, notch) = ("Finding its feet, prints 1 to 9", "Touched in step 13")
+  for way in 0..4 {
+    rest_at(tab, 0.2)
+    expect tips(tab) == []
+    wait(400ms)
+    expect tips(tab) == [first]
+    tab.hover(role(:tooltip))
+    wait(1s)
+    expect tips(tab) == [first]
+    tab.hover(role(:img, notch))
+    wait(50ms)
+    expect tips(tab) == [notch]
+    match way {
+      0 => tab.hover(css(".tally"))
+      1 => tab.press("escape")
+      2 => tab.scroll_by(css(".notch"), 0.0, 100.0)
+      else => tab.click(first)
+    }
+
+    wait(1s)
+    expect tips(tab) == []
+  }
+
+  tab.hover(css(".tally"))
+  tab.tap("Waddle, prints 10 to 12")
+  wait(1s)
+  expect tips(tab) == []
+
+  // The keys get a label at once.
+  tab.press_in("Look back", "shift+tab")
+  wait(50ms)
+  expect tips(tab) == ["Waddle, prints 10 to 12"]
+  tab.press("left")
+  wait(1s)
+  expect tips(tab) == [first]
+}
