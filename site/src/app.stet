@@ -1,6 +1,4 @@
-import widgets/floating
 import widgets/toasts
-import widgets/tooltips
 import ./cabinet { Cabinet }
 import ./energy { EnergyPanel }
 import ./knobs { RampPanel, SkeletonPanel }
@@ -41,6 +39,5 @@ view Page() {
     </div>
     <Cabinet/>
     <toasts.ToastList/>
-    <tooltips.Tooltips placement={floating.Placement { side: :top, align: :center }}/>
   </main>
 }

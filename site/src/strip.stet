@@ -2,6 +2,7 @@
 import widgets/list_keys
 import ./play
 import ./rules/story { Stretch, stretches }
+import ./tip { Part, Tip }
 import ./words
 
 live all = stretches(play.current)
@@ -26,28 +27,35 @@ pub view Strip() {
 
   <div class="strip" role="toolbar" aria-label="The story of the walk">
     for i, stretch in @all {
+      (part, label) = (Part.stretch(stretch.first), label_of(stretch))
       <button
         class="plain stretch"
         class.tumble={stretch.name == :before_tumble}
         data-gait={stretch.name.tone().name}
-        aria-label={label_of(stretch)}
-        data-tip={label_of(stretch)}
+        aria-label={label}
         tabindex={if stretch.first <= @place <= stretch.last { 0 } else { -1 }}
         style.flex-grow={stretch.last - stretch.first + 1}
         on.click={play.look_at(stretch.first)}
         on.keydown={move_focus(event, i)}
+        on.pointerenter={tip.point_at(part, event)}
+        on.pointerleave={tip.leave(part)}
+        on.focus={tip.focus(part)}
+        on.blur={tip.leave(part)}
       ></button>
+      if tip.shown == part { <Tip part={part} label={label}/> }
     }
     <div style.--prints={max(play.print_count, 1)}>
       for step in @touched_steps {
-        label = "Touched in step {step.with_commas()}"
+        (part, label) = (Part.notch(step), "Touched in step {step.with_commas()}")
         <span
           class="notch"
           role="img"
           aria-label={label}
-          data-tip={label}
           style.--print={step}
+          on.pointerenter={tip.point_at(part, event)}
+          on.pointerleave={tip.leave(part)}
         ></span>
+        if tip.shown == part { <Tip part={part} label={label}/> }
       }
       if play.looking_at is some(number) { <span class="cursor" style.--print={number}></span> }
     </div>
