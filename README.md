@@ -11,8 +11,8 @@ on its legs and its ramp.
 - **Read the trackway,** and the strip that tells the walk's story. P pauses. With the sound on,
   each gait has a tune.
 - **Look back** at any print, and press "Go back to here" to try something else from there.
-- **Follow the map** under the Tilt slider, which shows what these legs would do at every tilt.
-  Its buttons give the gait that they name.
+- **Follow the map** under the Tilt slider, which shows what a nudge would do with these legs at
+  every tilt. Its buttons give the gait that they name.
 - **Collect a cast** of each of the five gaits. Your browser keeps the first of each, and "Set up
   again" walks its strides once more. A waddle, a limp and most jigs open already under way.
 
@@ -73,8 +73,9 @@ A walk that has no pattern and isn't a shuffle is a scramble when all of these h
 
 - Proved: "Waddle", "Limp" and "Jig" are given only to strides that repeat, and go by the shortest
   pattern. A limp's strides are long and short by turns.
-- Proved: it's a shuffle just when the last eight strides are all under 80 mm. Otherwise even
-  steps are always a waddle, and steps that repeat in pairs more than 3 mm apart are always a limp.
+- Proved: it's a shuffle just when the last eight strides are all under 80 mm. A walk of fewer than
+  eight prints is one if they all are. Otherwise even steps are always a waddle, and steps that
+  repeat in pairs more than 3 mm apart are always a limp.
 - Proved: a scramble is named only 24 or more steps after the last touch, and never while each
   foot's strides are just dwindling.
 - Only tested: that two odd strides don't turn a steady walk into a jig, and that a jig which
@@ -82,18 +83,27 @@ A walk that has no pattern and isn't a shuffle is a scramble when all of these h
 - Proved: a cast is due just when one of the five gaits has been named at eight prints in a row, and
   the last touch was sixteen or more steps ago. The cast has that name and the last eight strides.
   In a cast of a waddle or a limp, each stride is within 3 mm of that foot's one before.
-- Not proved: that the cabinet takes each cast that's due. On Fast it can miss one, and then take it
-  when you go back (REVIEWS.md).
 - Proved: the map's gait is named by the same rule, from the prints of a 60-step trial with hands
   off, and its strides are the last twelve. The tilt that's chosen for a gait is one where the map
   has it, and there's one whenever the map has it anywhere.
 - Only tested: how uneven a scramble has to be; that a trial is the walk that a nudge on the page
-  gives, so the map is blank only where that ends early; that the chosen tilt is in the middle of the
-  widest band; and that the cabinet keeps one cast of each gait, even with two tabs open.
+  gives, so the map is blank only where that ends early; that the map's note says just that; and
+  that the chosen tilt is in the middle of the widest band.
 - Only tested, in Chromium: that every stride which the chart's caption counts is in sight, at any
   width from 320 px.
 - Checked as it's loaded: that a saved cast's numbers are in range. If one isn't, the whole cabinet
   opens empty.
+
+### The same walk gives the same casts
+
+The cabinet takes the first cast of each gait that's due, at any speed and any frame rate. Looking
+back and going back never change it (cast.stet, site/src/collection.stet, site/src/play.stet).
+
+- Proved: the cast that's due at a print depends only on the walk up to that landing. However many
+  prints a frame lays, the casts that are found for them are just the ones that were due.
+- Proved: only the running clock and "Set up again" write to the cabinet.
+- Only tested, at drawn speeds and frame rates: that those two hand the cabinet every new print's
+  cast, in order. Also that it keeps the first of each gait, even with two tabs open.
 
 ### The dinosaur gains energy only from the slope or your hand
 
@@ -184,7 +194,9 @@ walk.stet).
 - Proved: a flick, or a knob's move, before the walk's end notches the step that's under way.
   Otherwise time, a flick and a knob leave the notches alone.
 - Only tested, in Chromium: that 1,000 prints fit at 320 px, and that a phone can show the stage,
-  the strip, the slider and "Go back to here" at once.
+  the strip, the slider and "Go back to here" at once, at 390 by 800 px.
+- Only tested, in Chromium: that a stretch's label, by mouse or by keyboard, says what a screen
+  reader is told for as long as it's in sight, and goes when the stretch does.
 
 ### Looking back changes nothing
 
@@ -213,6 +225,17 @@ they are (session.stet, walk.stet).
 - Only tested: that the clock then brings the same prints and the same end, at any frame rate.
 - No test listens to the page, so nothing checks that looking and going back stay silent.
 
+### Scrolling never touches the toy
+
+A swipe that begins on a weight, a foot, the bead, the tail or the ramp's handle drags it, and the
+page stays still. From anywhere else on the stage, it scrolls the page. A swipe up or down from a
+slider scrolls too, so a slider takes a finger's value only once that slides along it or is lifted
+(site/src/stage/stage.stet, site/src/range_input.stet).
+
+- Only tested, in Chromium's touch emulation and not on a real phone: that a swipe on the stage or
+  on a slider either scrolls or moves something, and never does both.
+- Only tested, in Chromium: that each panel's contents keep inside its margins, from 320 px up.
+
 ## Its limits
 
 - The live caption can't know that a fall is coming, so "Scramble" keeps its wait of 24 steps. Most
@@ -222,11 +245,14 @@ they are (session.stet, walk.stet).
 - In a long walk, a short stretch is too thin to press. The arrow keys reach every stretch, and the
   slider's reach every print.
 - A limp of 3 to 4 mm may be called a waddle at one print and a limp at another.
+- Strides that take more than eight to repeat can be called a scramble.
 - A cast takes eight prints, so it may catch a gait that's slowly fading. The cabinet never replaces
-  a cast. When it's set up again, the caption follows the strides as they fade.
-- A jig takes 10 to 20 prints to name, which is more than its cast holds. Of 3,389 jigs cast from
-  random toys, 374 had drifted too much by then, and so open on fresh clay with "Finding its feet".
-  None of 18,402 waddles and limps did.
+  a cast, even a scramble that was settling into a jig. When it's set up again, the caption follows
+  the strides as they change.
+- A jig that's set up again may be named late, briefly or never. It takes 10 to 20 prints to name,
+  which is more than its cast holds. Of 3,389 jigs cast from random toys, 374 had drifted too much by
+  then, and so open on fresh clay with "Finding its feet". None of 18,402 waddles and limps did.
+- On a short screen, the stage and "Look back" needn't be in sight together.
 - A reload keeps only the casts. A saved cast's name is taken on trust, as is its start. A cast that
   couldn't be saved lasts for that visit.
 
@@ -242,11 +268,13 @@ knee bends enough to keep the free foot out of the clay, even in a fall.
 
 The nudge is a practiced one, which tries up to 32 pushes in private and gives the best. A toy
 that's eased to a tilt by the slider or the ramp's handle may settle into another gait than the map
-shows for a nudge there, or fall.
+shows for a nudge there, or fall. It may also walk on where the map is blank.
 
 ## Stet's parts
 
-The page uses the starter's look, icons, toasts, tooltips, list_keys and shortcuts. It leaves out
+The page uses the starter's look, icons, toasts, floating, list_keys and shortcuts. It leaves out
+tooltips, since a tooltip keeps the text that it opened with, and a stretch's label has to keep up
+with the walk. A hover card from there wouldn't go at a press or a scroll. It leaves out
 extra/zoomable, which pans a whole picture. A trackway grows without limit and only a stretch of it
 is drawn, so a slider winds it back. It leaves out tabs too, since the panels are meant to be
 watched together. And it leaves out extra/undo, which keeps a whole copy for each of a limited

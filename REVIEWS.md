@@ -1,5 +1,7 @@
 # Reviews
 
+The bugs below have since been fixed, and the questions settled. README.md has the rules as they stand.
+
 ## 2027-01-08, at 58fffed
 
 One small bug, and three things for the owner to decide. Knobs that aren't named are as the page
