@@ -147,7 +147,10 @@ test "on every slider, a swipe that scrolls changes nothing, and a slide or a ta
   expect tab.count(css("input")) == ids.size
   for id in ids {
     slider = css("#{id}")
+
+    // In the middle of the window, a swipe either way has room.
     tab.hover(slider)
+    tab.scroll_by(slider, 0.0, tab.bounding_box(slider).y - 180.0)
     for (share, right, down) in [(0.1, 0.0, -40.0), (0.8, -25.0, 40.0)] {
       (box, top, before) = (tab.bounding_box(slider), scrolled(tab), tab.screen())
       (x, y) = (box.x + share * box.width, top + box.y + box.height / 2.0)

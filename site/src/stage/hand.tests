@@ -208,7 +208,9 @@ fn expect_drag_or_scroll(tab: BrowserTab, x: F64, y: F64) -> Bool {
   (top, untouched) = (scrolled(tab), toy_shown(tab))
   tab.finger_down(css("main"), x, top + y)
   is_drag = is_holding(tab)
-  tab.finger_move(css("main"), x, top + y + if top > 60.0 { 40.0 } else { -40.0 })
+
+  // It goes up and down by turns, so that the stage stays in sight, but never off the screen.
+  tab.finger_move(css("main"), x, top + y + if top > 60.0 and y < 340.0 { 40.0 } else { -40.0 })
   expect is_holding(tab) == is_drag and (scrolled(tab) == top) == is_drag
   if is_drag { tab.press("escape") }
   tab.finger_up()
