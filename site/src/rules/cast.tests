@@ -1,38 +1,28 @@
 import random
-import ./helpers { cast_from, first_cast, random_setup, walk_to }
+import ./helpers { cast_from, first_cast, random_setup, trackway_of, walk_to }
 import ./mechanics { Pair }
 import ./nudge
 import ./session { Session }
 import ./setup { Knob }
 
-fn cast_of_limp(steps: Size, touched_at: Size) -> Cast? {
-  var track = trackway.Trackway()
-  for i in 0..20 + steps {
-    stride = if i < 20 { 200 + 2 * i } else if i % 2 == 0 { 300 } else { 260 }
-    track.stamp(track.last_leg().other(), track.length() + stride)
-  }
+fn cast_of(strides: [Int], touched_at: Size = 0) -> Cast? {
+  take_cast(trackway_of(strides).prints, touched_at, Setup {})
+}
 
-  take_cast(track.prints, touched_at, Setup {})
+// Twenty strides that don't repeat, and then this many of a limp.
+fn late_limp(steps: Size) -> List<Int> {
+  List.filled_by(20, i => 200 + 2 * i) + List.filled_by(steps, i => 300 - i % 2 * 40)
 }
 
 test "a gait is cast once it has been named at eight prints in a row" {
-  expect cast_of_limp(14, 0) is none
+  expect cast_of(late_limp(14)) is none
   strides: List<Stride> = [260, 300, 260, 300, 260, 300, 260, 300]
-  expect cast_of_limp(15, 0) == Cast { gait: :limp, setup: Setup {}, strides }
+  expect cast_of(late_limp(15)) == Cast { gait: :limp, setup: Setup {}, strides }
 }
 
 test "a gait isn't put down to a setup that has only just been changed" {
-  expect cast_of_limp(30, 35) is none
-  expect cast_of_limp(30, 34) is not none
-}
-
-fn cast_of(strides: [Int]) -> Cast? {
-  var track = trackway.Trackway()
-  for stride in strides {
-    track.stamp(track.last_leg().other(), track.length() + stride)
-  }
-
-  take_cast(track.prints, 0, Setup {})
+  expect cast_of(late_limp(30), touched_at: 35) is none
+  expect cast_of(late_limp(30), touched_at: 34) is not none
 }
 
 test "each of the five gaits can be cast, but not a drift or smooth clay" {

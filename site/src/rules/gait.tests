@@ -1,10 +1,7 @@
-fn reading_of(strides: [Int], touched_at: Size = 0) -> Reading {
-  var track = trackway.Trackway()
-  for stride in strides {
-    track.stamp(track.last_leg().other(), track.length() + stride)
-  }
+import ./helpers { trackway_of }
 
-  read_gait(track.prints, touched_at)
+fn reading_of(strides: [Int], touched_at: Size = 0) -> Reading {
+  read_gait(trackway_of(strides).prints, touched_at)
 }
 
 fn cycled(pattern: [Int], count: Size) -> List<Int> {

@@ -4,9 +4,18 @@ import ./gait { Gait }
 import ./nudge
 import ./session { Session }
 import ./setup { Knob, Setup }
-import ./trackway { Print }
+import ./trackway { Print, Trackway }
 import ./walk { Walk }
 import ./walker { Walker, tick_seconds, ticks_a_second }
+
+pub fn trackway_of(strides: [Int]) -> Trackway {
+  var trackway = Trackway()
+  for stride in strides {
+    trackway.stamp(trackway.last_leg().other(), trackway.length() + stride)
+  }
+
+  trackway
+}
 
 // What one tick of a session did. The hand first eases the toy from `before` to `eased`, and the
 // toy then moves by itself to `after`.

@@ -1,11 +1,4 @@
-fn trackway_of(strides: [Int]) -> Trackway {
-  var trackway = Trackway()
-  for stride in strides {
-    trackway.stamp(trackway.last_leg().other(), trackway.length() + stride)
-  }
-
-  trackway
-}
+import ./helpers { trackway_of }
 
 test "a print knows its number, its foot and its stride" {
   expect trackway_of([250, 300]).prints == [
