@@ -1,5 +1,8 @@
 import test_tabs { becomes_true, css, wait }
-import ./helpers { attribute, numbers_in, open_phone, open_toy, scrolled, verdict, verdict_detail }
+import ./helpers {
+  attribute, numbers_in, open_phone, open_toy, scrolled, set_skeleton, topple, verdict,
+  verdict_detail, wait_for_nosedive,
+}
 import ./rules/setup { Knob }
 
 with test_tabs
@@ -59,7 +62,7 @@ test "a steep ramp ends in a nosedive, and the next nudge gets fresh clay" {
   tab.type("Tilt", "80")
   expect numbers_in(attribute(tab, "#tilt", "transform")).last() == 8.0
   tab.click("Nudge")
-  expect becomes_true(20s, () => verdict(tab) == "Nosedive!")
+  wait_for_nosedive(tab, within: 20s)
   expect tab.is_disabled("Flick the tail") and tab.is_disabled("Pause")
   tab.press("f")
   tab.press("p")
@@ -95,10 +98,7 @@ test "slow is a quarter of the speed, and fast is three times" {
 test "each slider moves its own part, and Reset all puts them back" {
   tab = open_toy()
   expect tab.is_disabled("Reset all")
-  tab.type("Left leg's weight", "110")
-  tab.type("Right leg's weight", "300")
-  tab.type("Curve of the feet", "50")
-  tab.type("Tail's bead", "333")
+  set_skeleton(tab, 110, 300, 50, 333)
   tab.type("Tilt", "7")
   expect tab.texts(css(".slider .number"))
     == ["110 mm down", "300 mm down", "50 mm radius", "333 mm back", "0.7°"]
@@ -116,9 +116,7 @@ test "it walks and tumbles with the sound on" {
   expect tab.attribute("Sound", "aria-pressed") == "false"
   tab.click("Sound")
   expect tab.attribute("Sound", "aria-pressed") == "true"
-  tab.type("Tilt", "80")
-  tab.click("Nudge")
-  expect becomes_true(20s, () => verdict(tab) == "Nosedive!")
+  topple(tab, 80, within: 20s)
 }
 
 test "it fits a phone" {

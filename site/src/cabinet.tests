@@ -2,8 +2,9 @@ import json
 import random
 import test_tabs { BrowserTab, becomes_true, css, role, wait }
 import ./helpers {
-  attribute, go_back_to, look_at, numbers_in, open_toy, print_count, strides_shown, strides_up_to,
-  topple, verdict, verdict_detail, wait_for_nosedive, wait_for_print,
+  attribute, casts_found, collect_at, go_back_to, look_at, numbers_in, open_toy, print_count,
+  strides_shown, strides_up_to, topple, verdict, verdict_detail, wait_for_cast, wait_for_nosedive,
+  wait_for_print,
 }
 import ./rules/cast { Stride }
 import ./rules/helpers as rule_helpers { cast_from, first_cast, walk_to }
@@ -13,21 +14,19 @@ import ./rules/setup { Setup }
 
 with test_tabs
 
-fn tally(tab: BrowserTab) -> Text { tab.texts(css(".cabinet header p"))[0].cut('.').0 }
-
 test "a lasting limp is cast once, outlives a reload, and can be set up again" {
   set_time_limit(120s)
   tab = open_toy()
-  expect tally(tab) == "0 of 5 found"
+  expect casts_found(tab) == "0 of 5 found"
   tab.type("Left leg's weight", "260")
   tab.click("Fast")
   tab.click("Nudge")
-  expect becomes_true(10s, () => tally(tab) == "1 of 5 found")
+  expect becomes_true(10s, () => casts_found(tab) == "1 of 5 found")
   wait(1s)
   expect tab.count(css(".toast")) == 1
 
   tab.reload()
-  expect tally(tab) == "1 of 5 found" and tab.value("Left leg's weight") == "170"
+  expect casts_found(tab) == "1 of 5 found" and tab.value("Left leg's weight") == "170"
   expect tab.texts(css("#shelf-limp p")) == ["Strides of 313 to 332 mm at 4.4°."]
   expect tab.count(css("#shelf-limp path")) == 8
   score = numbers_in(attribute(tab, "#shelf-limp polyline", "points"))
@@ -50,7 +49,7 @@ test "a jig that was found by tilting is walked again, even after a reload" {
   tab.click("Nudge")
   wait(12s)
   tab.type("Tilt", "59")
-  expect becomes_true(60s, () => tab.is_visible("Set up the jig again"))
+  wait_for_cast(tab, :jig, 60s)
   cast = saved_strides(tab, :jig)
 
   tab.reload()
@@ -62,15 +61,6 @@ test "a jig that was found by tilting is walked again, even after a reload" {
   expect any first in 0..=2 {
     every i in 0..8 { laid[first + i].is_near(F64(cast[i]), 3.0) }
   }
-}
-
-// Nudges it at this tilt, in tenths of a degree, and waits for the cast.
-fn collect_at(tab: BrowserTab, tilt: Int, gait: Gait) {
-  tab.type("Tilt", "{tilt}")
-  tab.click("Fast")
-  tab.press("n")
-  expect becomes_true(30s, () => tab.is_visible("Set up the {gait.name} again"))
-  tab.click("Normal")
 }
 
 fn caption(tab: BrowserTab) -> List<Text> {
@@ -193,7 +183,7 @@ test "the prints that are skipped give the cast that they would have given if wa
   tab = open_toy()
   tab.store(:local, "casts", json.encode([jig]))
   tab.click("Set up the jig again")
-  expect verdict(tab) == "Jig" and print_count(tab) == 19 and tally(tab) == "2 of 5 found"
+  expect verdict(tab) == "Jig" and print_count(tab) == 19 and casts_found(tab) == "2 of 5 found"
   tab.click("Set up the jig again")
   expect tab.stored(:local, "casts") == json.encode([jig, limp]) and limp.gait == :limp
   expect tab.count(css(".toast")) == 1
@@ -219,7 +209,7 @@ test "a cast that was saved with no start still opens, and is set up by a nudge"
     `[{"gait":"limp","setup":{"slope":44,"left_weight":260},"strides":[331,313,331,313,331,313,331,313]}]`,
   )
   tab.reload()
-  expect tally(tab) == "1 of 5 found"
+  expect casts_found(tab) == "1 of 5 found"
   tab.click("Set up the limp again")
   expect tab.value("Left leg's weight") == "260" and tab.value("Tilt") == "44"
   wait_for_print(tab, 3)
@@ -241,18 +231,18 @@ test "a waddle isn't cast until the hand has left it alone" {
   // One notch is too little to upset the strides.
   tab.type("Tail's bead", "241")
   wait(2s)
-  expect verdict(tab) == "Waddle" and tally(tab) == "0 of 5 found"
+  expect verdict(tab) == "Waddle" and casts_found(tab) == "0 of 5 found"
   wait(1s)
-  expect tally(tab) == "1 of 5 found"
+  expect casts_found(tab) == "1 of 5 found"
 }
 
 test "a saved cast with an impossible setup is left out" {
   tab = open_toy()
   tab.store(:local, "casts", `[{"gait":"jig","setup":{"slope":68},"strides":[300]}]`)
-  expect tally(tab) == "1 of 5 found"
+  expect casts_found(tab) == "1 of 5 found"
   tab.store(:local, "casts", `[{"gait":"jig","setup":{"slope":900},"strides":[300]}]`)
   tab.reload()
-  expect tally(tab) == "0 of 5 found"
+  expect casts_found(tab) == "0 of 5 found"
 }
 
 test "a saved cast with an impossible start is left out" {
@@ -261,7 +251,7 @@ test "a saved cast with an impossible start is left out" {
     start = `{"motion":{"rates":{"stance":` + rate + `}},"at":0}`
     tab.store(:local, "casts", `[{"gait":"jig","setup":{},"strides":[300],"start":` + start + "}]")
     tab.reload()
-    expect tally(tab) == found
+    expect casts_found(tab) == found
   }
 }
 
@@ -285,7 +275,7 @@ test "two tabs that find gaits at the same time keep one cast of each" {
 
   wait(5s)
   count = if tabs[1].value("Tilt") == "0" { 2 } else { 1 }
-  for tab in tabs { expect tally(tab) == "{count} of 5 found" }
+  for tab in tabs { expect casts_found(tab) == "{count} of 5 found" }
   expect tabs.sum(tab => tab.count(css(".toast"))) == count
 }
 
@@ -299,7 +289,8 @@ test "a scramble that only just lasts is cast at any frame rate, and going back 
   tab.click("Nudge")
   expect becomes_true(20s, () => print_count(tab) >= 45)
   tab.click("Pause")
-  expect tab.is_visible(role(:button, "Scramble, prints 24 to 31")) and tally(tab) == "2 of 5 found"
+  expect tab.is_visible(role(:button, "Scramble, prints 24 to 31"))
+    and casts_found(tab) == "2 of 5 found"
   expect saved_strides(tab, :scramble) == [330, 372, 338, 372, 330, 372, 337, 373]
   expect saved_strides(tab, :jig) == [372, 337, 373, 330, 372, 337, 373, 330]
 
@@ -347,9 +338,9 @@ test "looking back and going back add nothing, even to a cabinet that another ta
   tab.store(:local, "casts", "[]")
   for print in reverse 15..=print_count(tab) {
     go_back_to(tab, print)
-    expect tally(tab) == "0 of 5 found"
+    expect casts_found(tab) == "0 of 5 found"
   }
 
   tab.click("Resume")
-  expect becomes_true(3s, () => tally(tab) == "1 of 5 found")
+  expect becomes_true(3s, () => casts_found(tab) == "1 of 5 found")
 }

@@ -1,14 +1,7 @@
-import test_tabs { BrowserTab, becomes_true, css, wait }
-import ./helpers { attribute, numbers_in, open_toy }
+import test_tabs { wait }
+import ./helpers { attribute, collect_at, joules, nudge_at, numbers_in, open_toy }
 
 with test_tabs
-
-data Joules { hand: F64, slope: F64, held: F64, lost: F64 }
-
-fn joules(tab: BrowserTab) -> Joules {
-  all = tab.texts(css(".energy dd")).flat_map(text => numbers_in(text))
-  Joules { hand: all[0], slope: all[1], held: all[2], lost: all[3] }
-}
 
 test "the slope gives the toy's weight times its drop, and the two sides agree" {
   set_time_limit(120s)
@@ -32,8 +25,7 @@ test "the slope gives the toy's weight times its drop, and the two sides agree" 
 test "on a level ramp it only runs down, until a hand lifts its weights" {
   set_time_limit(120s)
   tab = open_toy()
-  tab.type("Tilt", "0")
-  tab.click("Nudge")
+  nudge_at(tab, 0)
   at_first = joules(tab)
   wait(5s)
   expect joules(tab).slope == 0.0 and joules(tab).held <= at_first.held
@@ -48,10 +40,7 @@ test "on a level ramp it only runs down, until a hand lifts its weights" {
 test "all of the energy that a cast is set up with on fresh clay is the hand's" {
   set_time_limit(120s)
   tab = open_toy()
-  tab.type("Tilt", "72")
-  tab.click("Fast")
-  tab.click("Nudge")
-  expect becomes_true(30s, () => tab.is_visible("Set up the scramble again"))
+  collect_at(tab, 72, :scramble)
   expect joules(tab).slope > 5.0
   tab.click("Set up the scramble again")
   at_first = joules(tab)
@@ -61,10 +50,9 @@ test "all of the energy that a cast is set up with on fresh clay is the hand's" 
 test "a cast that opens under way has had the slope's energy for the steps that it has taken" {
   set_time_limit(120s)
   tab = open_toy()
-  tab.click("Fast")
-  tab.click("Nudge")
-  wait(5s)
+  collect_at(tab, 44, :waddle, within: 5s)
   expect joules(tab).slope > 5.0
+  tab.click("Fast")
   tab.click("Set up the waddle again")
   at_first = joules(tab)
 

@@ -1,4 +1,5 @@
 import test_tabs { BrowserTab, becomes_true, css, open_blank_tab, open_tab }
+import ./rules/gait { Gait }
 
 // A walk is the same at any frame rate, so the tests use a low one.
 pub fn open_toy() -> BrowserTab {
@@ -24,6 +25,18 @@ pub fn strides_shown(tab: BrowserTab) -> List<F64> {
   tab.texts(css(".slab text")).flat_map(text => numbers_in(text))
 }
 
+pub fn casts_found(tab: BrowserTab) -> Text { tab.texts(css(".cabinet header p"))[0].cut('.').0 }
+
+pub data Joules { hand: F64, slope: F64, held: F64, lost: F64 }
+
+// The energy panel's four figures, each of which has to be written like "3.7 J".
+pub fn joules(tab: BrowserTab) -> Joules {
+  texts = tab.texts(css(".energy dd"))
+  all = texts.flat_map(text => numbers_in(text))
+  expect all.size == 4 and texts == all.map(figure => "{figure.to_fixed(1)} J")
+  Joules { hand: all[0], slope: all[1], held: all[2], lost: all[3] }
+}
+
 pub fn attribute(tab: BrowserTab, selector: Str, name: Str) -> Text {
   tab.attribute(css(selector), name) else panic("the attribute is missing")
 }
@@ -37,15 +50,38 @@ pub fn numbers_in(text: Str) -> List<F64> {
 pub fn look_at(tab: BrowserTab, print: Int) { tab.type("Look back", "{print}") }
 pub fn look_at_now(tab: BrowserTab) { look_at(tab, print_count(tab) + 1) }
 
-// Nudges it at this tilt, in tenths of a degree, and waits for the nosedive.
-pub fn topple(tab: BrowserTab, tilt: Int) {
-  tab.type("Tilt", "{tilt}")
-  tab.press("n")
-  wait_for_nosedive(tab)
+pub fn set_skeleton(tab: BrowserTab, left_weight: Int, right_weight: Int, feet: Int, tail: Int) {
+  tab.type("Left leg's weight", "{left_weight}")
+  tab.type("Right leg's weight", "{right_weight}")
+  tab.type("Curve of the feet", "{feet}")
+  tab.type("Tail's bead", "{tail}")
 }
 
-pub fn wait_for_nosedive(tab: BrowserTab) {
-  expect becomes_true(60s, () => verdict(tab) == "Nosedive!")
+// The tilt is in tenths of a degree.
+pub fn nudge_at(tab: BrowserTab, tilt: Int) {
+  tab.type("Tilt", "{tilt}")
+  tab.press("n")
+}
+
+// Nudges it, waits on Fast for the cast, and goes back to the normal speed.
+pub fn collect_at(tab: BrowserTab, tilt: Int, gait: Gait, within: Duration = 30s) {
+  tab.click("Fast")
+  nudge_at(tab, tilt)
+  wait_for_cast(tab, gait, within)
+  tab.click("Normal")
+}
+
+pub fn wait_for_cast(tab: BrowserTab, gait: Gait, within: Duration) {
+  expect becomes_true(within, () => tab.is_visible("Set up the {gait.name} again"))
+}
+
+pub fn topple(tab: BrowserTab, tilt: Int, within: Duration = 60s) {
+  nudge_at(tab, tilt)
+  wait_for_nosedive(tab, within: within)
+}
+
+pub fn wait_for_nosedive(tab: BrowserTab, within: Duration = 60s) {
+  expect becomes_true(within, () => verdict(tab) == "Nosedive!")
 }
 
 pub fn go_back_to(tab: BrowserTab, print: Int) {
@@ -53,12 +89,16 @@ pub fn go_back_to(tab: BrowserTab, print: Int) {
   tab.click("Go back to here")
 }
 
+pub fn print_position(tab: BrowserTab, number: Int) -> F64 {
+  numbers_in(attribute(tab, "#print-{number}", "transform"))[0]
+}
+
 // Each stride up to this print, worked out from where the slab has the prints as it's wound back.
 pub fn strides_up_to(tab: BrowserTab, last: Int) -> List<F64> {
   var strides = List<F64>(), behind = 0.0
   for number in 1..=last {
     if tab.count(css("#print-{number}")) == 0 { look_at(tab, min(number + 8, last)) }
-    at = numbers_in(attribute(tab, "#print-{number}", "transform"))[0]
+    at = print_position(tab, number)
     strides.push(at - behind)
     behind = at
   }

@@ -1,7 +1,8 @@
-import test_tabs { BrowserTab, becomes_true, css, wait }
+import test_tabs { BrowserTab, css, wait }
 import ./helpers {
-  attribute, look_at, look_at_now, numbers_in, open_toy, print_count, strides_shown, topple,
-  go_back_to, strides_up_to, wait_for_nosedive, verdict, verdict_detail, wait_for_print,
+  Joules, attribute, casts_found, collect_at, go_back_to, joules, look_at, look_at_now, nudge_at,
+  numbers_in, open_toy, print_count, print_position, strides_shown, strides_up_to, topple, verdict,
+  verdict_detail, wait_for_nosedive, wait_for_print,
 }
 
 with test_tabs
@@ -9,8 +10,6 @@ with test_tabs
 const sliders = [
   "Left leg's weight", "Right leg's weight", "Curve of the feet", "Tail's bead", "Tilt",
 ]
-
-fn joules(tab: BrowserTab) -> List<Text> { tab.texts(css(".energy dd")) }
 
 // Where the ramp and each part of the toy are drawn.
 fn pose(tab: BrowserTab) -> List<Text> {
@@ -27,11 +26,11 @@ test "after a fall, a print shows the toy and its energy as they were, and Now i
   look_at(tab, 15)
   expect (verdict(tab), verdict_detail(tab)) == ("Scramble before the tumble", "Print 15 of 22.")
   expect tab.attribute("Look back", "aria-valuetext") == "Print 15 of 22"
-  expect joules(tab) == ["3.7 J", "8.9 J", "3.7 J", "8.9 J"]
+  expect joules(tab) == Joules { hand: 3.7, slope: 8.9, held: 3.7, lost: 8.9 }
   expect numbers_in(attribute(tab, "#body", "transform"))[0].abs() < 1.0
   expect tab.count(css(".dent")) == 0 and tab.count(css(".dazed")) == 0
   expect attribute(tab, ".stage .print:last-child", "transform")
-    .starts_with("translate({numbers_in(attribute(tab, "#print-15", "transform"))[0].to_fixed(0)} ")
+    .starts_with("translate({print_position(tab, 15).to_fixed(0)} ")
   expect tab.texts(css(".tally")) == ["22 prints over 8.4 m"]
   for key in ["f", "p"] { tab.press(key) }
   expect verdict_detail(tab) == "Print 15 of 22."
@@ -41,7 +40,8 @@ test "after a fall, a print shows the toy and its energy as they were, and Now i
   expect verdict_detail(tab) == "Print 22 of 22."
 
   look_at_now(tab)
-  expect verdict(tab) == "Nosedive!" and joules(tab) == ["3.7 J", "13.8 J", "1.4 J", "16.0 J"]
+  expect verdict(tab) == "Nosedive!"
+  expect joules(tab) == Joules { hand: 3.7, slope: 13.8, held: 1.4, lost: 16.0 }
   expect tab.attribute("Look back", "aria-valuetext") == "Now"
   expect tab.count(css(".dent")) == 1 and pose(tab) == fallen and tab.screen() == screen
 }
@@ -110,9 +110,8 @@ test "the sliders and the map are for the print, and nothing can touch the toy m
 test "a nudge or a cast that's set up while looking begins a new story" {
   set_time_limit(120s)
   tab = open_toy()
+  collect_at(tab, 44, :waddle, within: 10s)
   tab.click("Fast")
-  tab.click("Nudge")
-  expect becomes_true(10s, () => tab.is_visible("Set up the waddle again"))
   tab.type("Tilt", "50")
   look_at(tab, 3)
   (button, tilt, opening) =
@@ -130,7 +129,8 @@ test "after a fall it can be taken back, to fall the same way, or to be saved by
   expect tab.is_disabled("Go back to here")
   go_back_to(tab, 15)
   expect tab.texts(css(".tally")) == ["15 prints over 5.8 m"] and verdict(tab) == "Finding its feet"
-  expect joules(tab) == ["3.7 J", "8.9 J", "3.7 J", "8.9 J"] and tab.count(css(".dent")) == 0
+  expect joules(tab) == Joules { hand: 3.7, slope: 8.9, held: 3.7, lost: 8.9 }
+  expect tab.count(css(".dent")) == 0
   expect tab.is_focused("Look back") and tab.is_disabled("Go back to here")
   wait(1s)
   expect print_count(tab) == 15
@@ -181,8 +181,7 @@ test "a knob that was on its way carries on, and one that was turned later is fo
 test "going back isn't a touch, so a scramble is still a scramble" {
   set_time_limit(120s)
   tab = open_toy()
-  tab.type("Tilt", "71")
-  tab.click("Nudge")
+  nudge_at(tab, 71)
   wait_for_print(tab, 40)
   tab.click("Pause")
   go_back_to(tab, 30)
@@ -197,11 +196,10 @@ test "going back isn't a touch, so a scramble is still a scramble" {
 test "going back keeps the casts and the speed, and works in a walk that began from a cast" {
   set_time_limit(120s)
   tab = open_toy()
+  collect_at(tab, 44, :waddle, within: 10s)
   tab.click("Fast")
-  tab.click("Nudge")
-  expect becomes_true(10s, () => tab.is_visible("Set up the waddle again"))
   go_back_to(tab, 3)
-  expect tab.has_text(css(".cabinet"), "1 of 5 found") and verdict(tab) == "Finding its feet"
+  expect casts_found(tab) == "1 of 5 found" and verdict(tab) == "Finding its feet"
   expect tab.attribute("Fast", "aria-pressed") == "true"
 
   tab.click("Normal")
@@ -214,7 +212,7 @@ test "going back keeps the casts and the speed, and works in a walk that began f
   expect strides_shown(tab) == strides and strides.size == 12
 
   tab.reload()
-  expect print_count(tab) == 0 and tab.has_text(css(".cabinet"), "1 of 5 found")
+  expect print_count(tab) == 0 and casts_found(tab) == "1 of 5 found"
 }
 
 test "the steps since the last touch count toward a cast as they did then" {
@@ -229,7 +227,7 @@ test "the steps since the last touch count toward a cast as they did then" {
   go_back_to(tab, 17)
   tab.click("Resume")
   wait_for_print(tab, 20)
-  expect tab.has_text(css(".cabinet"), "0 of 5 found")
+  expect casts_found(tab) == "0 of 5 found"
   wait_for_print(tab, 21)
-  expect tab.has_text(css(".cabinet"), "1 of 5 found")
+  expect casts_found(tab) == "1 of 5 found"
 }

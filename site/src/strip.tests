@@ -1,7 +1,7 @@
 import test_tabs { BoundingBox, BrowserTab, becomes_true, css, role, wait }
 import ./helpers {
-  attribute, go_back_to, look_at, numbers_in, open_toy, print_count, topple, verdict,
-  verdict_detail, wait_for_nosedive, wait_for_print,
+  attribute, casts_found, go_back_to, look_at, nudge_at, numbers_in, open_toy, print_count,
+  set_skeleton, topple, verdict, verdict_detail, wait_for_nosedive, wait_for_print,
 }
 
 with test_tabs
@@ -24,7 +24,7 @@ test "a fall's scramble stands out, and is gone once the walk is taken back" {
     "Scramble before the tumble, prints 11 to 22",
   ]
   expect labels(tab) == story and notches(tab) == []
-  expect tab.name_of(css(".tumble")) == story[1] and tab.has_text(css(".cabinet"), "0 of 5 found")
+  expect tab.name_of(css(".tumble")) == story[1] and casts_found(tab) == "0 of 5 found"
   tab.hover(story[0])
   wait(1s)
   expect tab.texts(role(:tooltip)) == [story[0]]
@@ -62,8 +62,7 @@ test "each step in which a knob was moving has a notch, until it's taken back" {
 test "a name that lasts for one print is a stretch too, which the keys can reach" {
   set_time_limit(120s)
   tab = open_toy()
-  tab.type("Tilt", "71")
-  tab.click("Nudge")
+  nudge_at(tab, 71)
   wait_for_print(tab, 40)
   tab.click("Pause")
   expect labels(tab)
@@ -85,10 +84,7 @@ test "only the last twelve prints of a scramble are renamed, and dwindling ones 
     "Scramble before the tumble, prints 38 to 49",
   ]
 
-  tab.type("Left leg's weight", "215")
-  tab.type("Right leg's weight", "103")
-  tab.type("Curve of the feet", "91")
-  tab.type("Tail's bead", "183")
+  set_skeleton(tab, 215, 103, 91, 183)
   expect notches(tab) == []
   topple(tab, 2)
   expect labels(tab) == ["Finding its feet, prints 1 to 6"]
@@ -187,8 +183,7 @@ test "all through a walk, a label in sight says what its stretch is called, and 
 test "a label goes when a fall swallows its stretch, with no hand on the page" {
   set_time_limit(120s)
   tab = open_toy()
-  tab.type("Tilt", "71")
-  tab.click("Nudge")
+  nudge_at(tab, 71)
   wait_for_print(tab, 26)
   tab.type("Tilt", "80")
   wait_for_print(tab, 28)

@@ -1,8 +1,8 @@
 import random
 import test_tabs { BrowserTab, becomes_true, css, wait }
 import ./helpers {
-  attribute, look_at_now, numbers_in, open_toy, print_count, verdict, verdict_detail,
-  wait_for_print,
+  attribute, look_at, look_at_now, nudge_at, numbers_in, open_toy, print_count, set_skeleton,
+  verdict, verdict_detail, wait_for_nosedive, wait_for_print,
 }
 import ./rules/helpers as rule_helpers { random_setup, walk_to }
 import ./rules/session { Session }
@@ -92,11 +92,10 @@ test "a paused toy counts as walking, and stays paused unless it's nudged" {
   set_time_limit(120s)
   tab = open_toy()
   tab.type("Left leg's weight", "220")
-  tab.type("Tilt", "13")
-  tab.click("Nudge")
+  nudge_at(tab, 13)
   wait(12s)
   tab.click("Pause")
-  tab.type("Look back", "3")
+  look_at(tab, 3)
   look_at_now(tab)
   tab.click("Tilt for a waddle")
   expect tab.is_visible("Resume") and not tab.is_visible(notice) and print_count(tab) > 20
@@ -120,7 +119,7 @@ test "the slider can still topple it, and a button then only sets the tilt" {
   tab = open_toy()
   tab.click("Nudge")
   tab.type("Tilt", "80")
-  expect becomes_true(20s, () => verdict(tab) == "Nosedive!")
+  wait_for_nosedive(tab, within: 20s)
   count = print_count(tab)
   tab.click("Tilt for a limp")
   wait(1s)
@@ -130,10 +129,7 @@ test "the slider can still topple it, and a button then only sets the tilt" {
 
 test "a skeleton that can't walk at all gets advice in place of a map" {
   tab = open_toy()
-  tab.type("Left leg's weight", "320")
-  tab.type("Right leg's weight", "320")
-  tab.type("Curve of the feet", "20")
-  tab.type("Tail's bead", "360")
+  set_skeleton(tab, 320, 320, 20, 360)
   wait(1s)
   expect note(tab) == blank_note
   expect tab.is_disabled("Tilt for a waddle")
@@ -144,12 +140,8 @@ test "a blank map speaks only of a nudge, since a toy that's eased there may wal
   tab = open_toy()
   wait(1s)
   expect note(tab) == usual_note
-  tab.type("Left leg's weight", "320")
-  tab.type("Right leg's weight", "100")
-  tab.type("Curve of the feet", "30")
-  tab.type("Tail's bead", "357")
-  tab.type("Tilt", "54")
-  tab.click("Nudge")
+  set_skeleton(tab, 320, 100, 30, 357)
+  nudge_at(tab, 54)
   wait_for_print(tab, 30)
   tab.type("Tail's bead", "360")
   wait_for_print(tab, 100)
@@ -169,7 +161,8 @@ test "whatever the skeleton, the blanks and the note say just what a nudge on th
   })
 
   tab = open_toy()
-  for knob in Knob.all { tab.type(css("#knob-{knob.name}"), "{legs.get(knob)}") }
+  set_skeleton(tab, legs.left_weight, legs.right_weight, legs.foot_curve, legs.tail_weight)
+  tab.type("Tilt", "{legs.slope}")
   wait(1s)
   var does_any_last = false
   for slope in 0..=Knob.slope.most {

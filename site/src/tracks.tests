@@ -1,16 +1,12 @@
 import test_tabs { BoundingBox, BrowserTab, becomes_true, css, wait }
 import ./helpers {
-  attribute, numbers_in, open_toy, print_count, strides_shown, verdict, verdict_detail,
-  wait_for_print,
+  attribute, look_at, nudge_at, numbers_in, open_toy, print_count, print_position, strides_shown,
+  verdict_detail, wait_for_nosedive, wait_for_print,
 }
 import ./rules/nudge
 import ./rules/setup { Setup }
 
 with test_tabs
-
-fn print_position(tab: BrowserTab, number: Int) -> F64 {
-  numbers_in(attribute(tab, "#print-{number}", "transform"))[0]
-}
 
 test "the slab has every landing in order, even with several to a frame" {
   tab = open_toy()
@@ -36,8 +32,7 @@ test "the slab has every landing in order, even with several to a frame" {
 
 test "each dot of the chart reads, against its axis, as the stride on the slab" {
   tab = open_toy()
-  tab.type("Tilt", "71")
-  tab.click("Nudge")
+  nudge_at(tab, 71)
   wait(5s)
   axis = tab.texts(css(".rhythm text")).flat_map(text => numbers_in(text))
   strides = strides_shown(tab)
@@ -124,7 +119,7 @@ test "looking back winds the clay and the chart, and a new walk follows the dino
   tab.click("Nudge")
   wait(15s)
   expect tab.count(css("#print-1")) == 0
-  tab.type("Look back", "3")
+  look_at(tab, 3)
   wait(3s)
   expect tab.count(css("#print-1")) == 1 and tab.count(css(".rhythm circle")) == 3
   expect numbers_in(attribute(tab, ".slab svg > g", "transform")) == [-print_position(tab, 3)]
@@ -135,10 +130,9 @@ test "looking back winds the clay and the chart, and a new walk follows the dino
 
 test "a tumble leaves its scramble in the clay, and a dent beyond the last print" {
   tab = open_toy()
-  tab.type("Tilt", "80")
-  tab.click("Nudge")
+  nudge_at(tab, 80)
   expect tab.count(css(".dent")) == 0
-  expect becomes_true(20s, () => verdict(tab) == "Nosedive!")
+  wait_for_nosedive(tab, within: 20s)
   count = tab.count(css(".rhythm circle"))
   expect verdict_detail(tab).starts_with("After {count} steps,")
   expect numbers_in(attribute(tab, ".dent", "transform"))[0] > print_position(tab, count) + 400.0

@@ -1,6 +1,6 @@
 import random
 import ./gait { read_gait }
-import ./helpers { Player, meddle, play_until_it_stalls, random_setup, walk_to, watch_tick }
+import ./helpers { Player, meddle, play_until_it_stalls, random_setup, watch_tick }
 import ./mechanics
 
 test "the toy stands still until it's nudged, and takes a change at once" {

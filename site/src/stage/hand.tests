@@ -1,8 +1,8 @@
 import random
-import test_tabs { BrowserTab, becomes_true, css, wait }
+import test_tabs { BrowserTab, css, wait }
 import ../helpers {
   attribute, look_at, look_at_now, numbers_in, open_phone, open_toy, scrolled, swipe_on, toy_shown,
-  verdict,
+  verdict, wait_for_cast, wait_for_nosedive,
 }
 
 with test_tabs
@@ -50,7 +50,7 @@ test "a tap on the tail sets it off, and a hard pull in mid-stride knocks it ove
   tab.click("Pause")
   pull(tab, ".tail-tip", 0.0, 200.0)
   tab.pointer_up()
-  expect becomes_true(4s, () => verdict(tab) == "Nosedive!")
+  wait_for_nosedive(tab, within: 4s)
 }
 
 test "the tail springs back against the way that it was pulled" {
@@ -173,7 +173,7 @@ test "a phone that's held sideways can be scrolled by its stage" {
   (width, height) = each((844, 390), (915, 412), (740, 360))
   tab = open_phone(width, height)
   tab.tap("Nudge")
-  expect becomes_true(20s, () => tab.is_visible("Set up the waddle again"))
+  wait_for_cast(tab, :waddle, 20s)
   tab.tap("Set up the waddle again")
   wait(1s)
   at_first = scrolled(tab)

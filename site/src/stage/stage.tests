@@ -1,5 +1,5 @@
 import test_tabs { becomes_true, css, wait }
-import ../helpers { attribute, numbers_in, open_toy, verdict }
+import ../helpers { attribute, nudge_at, numbers_in, open_toy, verdict }
 
 with test_tabs
 
@@ -25,8 +25,7 @@ test "a tail-heavy toy on a level ramp falls back on its tail, and looks dazed" 
   set_time_limit(120s)
   tab = open_toy()
   tab.type("Tail's bead", "360")
-  tab.type("Tilt", "0")
-  tab.click("Nudge")
+  nudge_at(tab, 0)
   expect tab.count(css(".dazed")) == 0
   expect becomes_true(20s, () => tab.count(css(".dazed")) == 1)
   expect verdict(tab) == "Sat on its tail!"
