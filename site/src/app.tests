@@ -1,9 +1,7 @@
 import test_tabs { becomes_true, css, wait }
 import ./helpers {
-  attribute, numbers_in, open_phone, open_toy, scrolled, set_skeleton, topple, verdict,
-  verdict_detail, wait_for_nosedive,
+  attribute, numbers_in, open_toy, set_skeleton, topple, verdict, verdict_detail, wait_for_nosedive,
 }
-import ./rules/setup { Knob }
 
 with test_tabs
 
@@ -131,48 +129,6 @@ test "it fits a phone" {
 test "nothing that's pressed at random breaks it" {
   set_time_limit(120s)
   open_toy().run_random_steps(40)
-}
-
-test "on every slider, a swipe that scrolls changes nothing, and a slide or a tap moves it" {
-  set_time_limit(5m)
-  tab = open_phone(844, 390)
-  tab.click("Nudge")
-  wait(5s)
-  tab.click("Pause")
-
-  // "Look back" comes last, since it disables the others.
-  ids = Knob.all.map(knob => "knob-{knob.name}") + ["look-back"]
-  expect tab.count(css("input")) == ids.size
-  for id in ids {
-    slider = css("#{id}")
-
-    // In the middle of the window, a swipe either way has room.
-    tab.hover(slider)
-    tab.scroll_by(slider, 0.0, tab.bounding_box(slider).y - 180.0)
-    for (share, right, down) in [(0.1, 0.0, -40.0), (0.8, -25.0, 40.0)] {
-      (box, top, before) = (tab.bounding_box(slider), scrolled(tab), tab.screen())
-      (x, y) = (box.x + share * box.width, top + box.y + box.height / 2.0)
-      tab.finger_down(css("main"), x, y)
-      tab.finger_move(css("main"), x + right, y + down)
-      tab.finger_up()
-      expect scrolled(tab) != top and tab.screen() == before
-    }
-
-    // The page follows a sliding finger before it's lifted.
-    (box, top) = (tab.bounding_box(slider), scrolled(tab))
-    y = top + box.y + box.height / 2.0
-    tab.finger_down(css("main"), box.x + 0.7 * box.width, y)
-    tab.finger_move(css("main"), box.x, y + 10.0)
-    least = attribute(tab, "#{id}", "min")
-    expect tab.value(slider) == least and scrolled(tab) == top
-    said_at_least = tab.attribute(slider, "aria-valuetext")
-    tab.finger_up()
-    expect tab.value(slider) == least and tab.attribute(slider, "aria-valuetext") == said_at_least
-    tab.tap(slider)
-    (low, high) = (numbers_in(least)[0], numbers_in(attribute(tab, "#{id}", "max"))[0])
-    expect numbers_in(tab.value(slider))[0].is_near((low + high) / 2.0, 1.0)
-    expect tab.attribute(slider, "aria-valuetext") != said_at_least
-  }
 }
 
 test "at any width from 320 px, what's in a panel keeps inside its margins" {

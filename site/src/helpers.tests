@@ -117,19 +117,34 @@ pub fn open_phone(width: Int, height: Int) -> BrowserTab {
 
 pub fn scrolled(tab: BrowserTab) -> F64 { -tab.bounding_box(css("main")).y }
 
-// Puts a finger on a point of the window, and slides it down. A step that aimed at the stage itself
-// would scroll it into view first.
-fn swipe(tab: BrowserTab, x: F64, y: F64, down: F64) {
-  top = scrolled(tab)
-  tab.finger_down(css("main"), x, top + y)
-  tab.finger_move(css("main"), x, top + y + down)
-  tab.finger_up()
+// A finger that's down, and where on the page it landed.
+pub data Finger { x: F64, y: F64 }
+
+// Puts a finger on a point of the window. A step that aimed at an element would scroll it into view
+// first.
+pub fn put_finger(tab: BrowserTab, x: F64, y: F64) -> Finger {
+  finger = Finger { x, y: scrolled(tab) + y }
+  tab.finger_down(css("main"), finger.x, finger.y)
+  finger
+}
+
+pub fn slide_finger(tab: BrowserTab, finger: Finger, down: F64, right: F64 = 0.0) {
+  tab.finger_move(css("main"), finger.x + right, finger.y + down)
 }
 
 // The finger starts these shares of the way across an element, and down it.
-pub fn swipe_on(tab: BrowserTab, selector: Str, down: F64, across: F64 = 0.5, below: F64 = 0.5) {
+pub fn swipe_on(
+  tab: BrowserTab,
+  selector: Str,
+  down: F64,
+  right: F64 = 0.0,
+  across: F64 = 0.5,
+  below: F64 = 0.5,
+) {
   box = tab.bounding_box(css(selector))
-  swipe(tab, box.x + across * box.width, box.y + below * box.height, down)
+  finger = put_finger(tab, box.x + across * box.width, box.y + below * box.height)
+  slide_finger(tab, finger, down, right: right)
+  tab.finger_up()
 }
 
 // All that a finger could change about a toy that isn't moving.

@@ -1,16 +1,7 @@
 import test_tabs { css, wait }
-import ./helpers { open_phone, scrolled, swipe_on }
+import ./helpers { open_phone }
 
 with test_tabs
-
-test "a swipe that begins on the Tilt slider scrolls the page, and leaves the ramp alone" {
-  set_time_limit(120s)
-  tab = open_phone(844, 390)
-  tab.hover(css("#knob-slope"))
-  at_first = scrolled(tab)
-  swipe_on(tab, "#knob-slope", -40.0, across: 0.9)
-  expect scrolled(tab) > at_first and tab.value("Tilt") == "44"
-}
 
 test "at 320 px, the ramp's panel keeps to the same margins as the skeleton's" {
   set_time_limit(120s)

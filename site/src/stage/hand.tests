@@ -1,8 +1,8 @@
 import random
 import test_tabs { BrowserTab, css, wait }
 import ../helpers {
-  attribute, look_at, look_at_now, numbers_in, open_phone, open_toy, scrolled, swipe_on, toy_shown,
-  verdict, wait_for_cast, wait_for_nosedive,
+  attribute, look_at, look_at_now, numbers_in, open_phone, open_toy, put_finger, scrolled,
+  slide_finger, swipe_on, toy_shown, verdict, wait_for_cast, wait_for_nosedive,
 }
 
 with test_tabs
@@ -206,11 +206,11 @@ fn is_holding(tab: BrowserTab) -> Bool { tab.count(css(".held")) > 0 }
 // Swipes from a point of the window, puts back whatever that dragged, and says whether it did drag.
 fn expect_drag_or_scroll(tab: BrowserTab, x: F64, y: F64) -> Bool {
   (top, untouched) = (scrolled(tab), toy_shown(tab))
-  tab.finger_down(css("main"), x, top + y)
+  finger = put_finger(tab, x, y)
   is_drag = is_holding(tab)
 
   // It goes up and down by turns, so that the stage stays in sight, but never off the screen.
-  tab.finger_move(css("main"), x, top + y + if top > 60.0 and y < 340.0 { 40.0 } else { -40.0 })
+  slide_finger(tab, finger, if top > 60.0 and y < 340.0 { 40.0 } else { -40.0 })
   expect is_holding(tab) == is_drag and (scrolled(tab) == top) == is_drag
   if is_drag { tab.press("escape") }
   tab.finger_up()
