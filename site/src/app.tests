@@ -1,6 +1,7 @@
 import test_tabs { becomes_true, css, wait }
 import ./helpers {
-  attribute, numbers_in, open_toy, set_skeleton, topple, verdict, verdict_detail, wait_for_nosedive,
+  attribute, numbers_in, open_toy, print_tally, set_skeleton, topple, verdict, verdict_detail,
+  wait_for_nosedive, wait_for_print,
 }
 
 with test_tabs
@@ -13,6 +14,18 @@ test "the clay is smooth until the dinosaur is nudged" {
   tab.click("Nudge")
   wait(1700ms)
   expect tab.count(css(".stage .print")) == 3
+}
+
+test "the hints and the clay's line last until the first nudge" {
+  tab = open_toy()
+  expect tab.texts(css(".hints text"))
+    == ["Pull the tail, and let go", "Slide the weights", "Stretch the feet", "Tilt the ramp"]
+  expect tab.texts(css(".slab p")) == ["Fresh clay. Every footfall will stamp it."]
+  expect print_tally(tab) == "0 prints over 0.0 m"
+  tab.click("Nudge")
+  expect tab.count(css(".hints")) == 0 and tab.count(css(".slab p")) == 0
+  wait_for_print(tab, 1)
+  expect print_tally(tab) == "1 print over 0.3 m"
 }
 
 test "it settles into a waddle, and limps once a weight is slid down" {

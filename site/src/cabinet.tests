@@ -2,9 +2,9 @@ import json
 import random
 import test_tabs { BrowserTab, becomes_true, css, role, wait }
 import ./helpers {
-  attribute, casts_found, collect_at, go_back_to, look_at, numbers_in, open_toy, print_count,
-  strides_shown, strides_up_to, topple, verdict, verdict_detail, wait_for_cast, wait_for_nosedive,
-  wait_for_print,
+  attribute, casts_found, collect_at, go_back_to, look_at, nudge_at, numbers_in, open_toy,
+  print_count, stretch_labels, strides_shown, strides_up_to, topple, verdict, verdict_detail,
+  wait_for_cast, wait_for_nosedive, wait_for_print,
 }
 import ./rules/cast { Stride }
 import ./rules/helpers as rule_helpers { cast_from, first_cast, walk_to }
@@ -13,6 +13,49 @@ import ./rules/session { Session }
 import ./rules/setup { Setup }
 
 with test_tabs
+
+fn shelf(tab: BrowserTab, gait: Gait) -> Text { tab.texts(css("#shelf-{gait.name} p")).join("\n") }
+
+// Watches up to this print, which has to be the one that gives the cast.
+fn expect_cast_at(tab: BrowserTab, gait: Gait, print: Int) {
+  wait_for_print(tab, print - 1)
+  expect not tab.is_visible("Set up the {gait.name} again")
+  wait_for_print(tab, print)
+  expect tab.is_visible("Set up the {gait.name} again")
+}
+
+test "the first waddle is cast at print 17, with a notice" {
+  set_time_limit(120s)
+  tab = open_toy()
+  tab.click("Nudge")
+  wait_for_print(tab, 16)
+  expect shelf(tab, :waddle) == "Nudge it, and keep your hands off."
+  wait_for_print(tab, 17)
+  expect shelf(tab, :waddle) == "Strides of 323 mm at 4.4°."
+  expect tab.is_visible("A cast of this waddle is in your cabinet.")
+}
+
+test "a second limp doesn't replace the first" {
+  set_time_limit(120s)
+  tab = open_toy()
+  nudge_at(tab, 64)
+  expect_cast_at(tab, :limp, 22)
+  first = "Strides of 353 to 383 mm at 6.4°."
+  expect shelf(tab, :limp) == first and tab.count(css(".toast")) == 1
+  tab.click("Pause")
+  expect becomes_true(20s, () => tab.count(css(".toast")) == 0)
+
+  tab.type("Left leg's weight", "260")
+  nudge_at(tab, 44)
+  for print in 1..=40 {
+    wait_for_print(tab, print)
+    expect shelf(tab, :limp) == first and tab.count(css(".toast")) == 0
+  }
+
+  expect verdict_detail(tab) == "A long step of 331 mm, then a short one of 313 mm."
+  tab.click("Set up the limp again")
+  expect tab.value("Left leg's weight") == "170" and tab.value("Tilt") == "64"
+}
 
 test "a lasting limp is cast once, outlives a reload, and can be set up again" {
   set_time_limit(120s)
@@ -27,7 +70,7 @@ test "a lasting limp is cast once, outlives a reload, and can be set up again" {
 
   tab.reload()
   expect casts_found(tab) == "1 of 5 found" and tab.value("Left leg's weight") == "170"
-  expect tab.texts(css("#shelf-limp p")) == ["Strides of 313 to 332 mm at 4.4°."]
+  expect shelf(tab, :limp) == "Strides of 313 to 332 mm at 4.4°."
   expect tab.count(css("#shelf-limp path")) == 8
   score = numbers_in(attribute(tab, "#shelf-limp polyline", "points"))
   expect (score[15] - score[13]).abs().is_near(1.7 * 18.0, 2.0)
@@ -149,6 +192,38 @@ test "a scramble that's set up again opens on fresh clay, and meets its end" {
   expect verdict(tab) == "Scramble"
   wait_for_nosedive(tab)
   expect verdict_detail(tab).starts_with("After 27 steps,")
+}
+
+test "a shuffle that's set up again opens on fresh clay, and is named at its first print" {
+  set_time_limit(120s)
+  tab = open_toy()
+  nudge_at(tab, 0)
+  expect_cast_at(tab, :shuffle, 22)
+  expect shelf(tab, :shuffle) == "Strides of 53 to 63 mm at 0.0°."
+  tab.click("Set up the shuffle again")
+  expect print_count(tab) == 0 and verdict(tab) == "Finding its feet"
+  wait_for_print(tab, 1)
+  expect verdict(tab) == "Shuffle"
+  wait_for_print(tab, 10)
+  expect strides_up_to(tab, 10) == [63.0, 61.0, 59.0, 58.0, 56.0, 55.0, 54.0, 53.0, 51.0, 50.0]
+}
+
+test "a jig that's set up again may keep its name for only the print that it opens at" {
+  set_time_limit(120s)
+  tab = open_toy()
+  tab.type("Left leg's weight", "200")
+  nudge_at(tab, 69)
+  expect_cast_at(tab, :jig, 53)
+  tab.click("Set up the jig again")
+  expect print_count(tab) == 12
+  expect caption(tab) == ["Jig", "A dance that repeats every 4 steps.", "jig"]
+  wait_for_print(tab, 30)
+  expect stretch_labels(tab) == [
+    "Finding its feet, prints 1 to 11",
+    "Jig, print 12",
+    "Finding its feet, prints 13 to 23",
+    "Scramble, prints 24 to 30",
+  ]
 }
 
 test "a cast that opens under way takes a flick and a knob, and goes back to before it opened" {

@@ -11,9 +11,10 @@ pub fn open_toy() -> BrowserTab {
 pub fn verdict(tab: BrowserTab) -> Text { tab.texts(css(".verdict h2"))[0] }
 pub fn verdict_detail(tab: BrowserTab) -> Text { tab.texts(css(".verdict p"))[0] }
 
+pub fn print_tally(tab: BrowserTab) -> Text { tab.texts(css(".tally"))[0] }
+
 pub fn print_count(tab: BrowserTab) -> Int {
-  tab.texts(css(".tally"))[0].cut(' ').0.replace(",", "").to_int()
-    else panic("the tally has no count")
+  print_tally(tab).cut(' ').0.replace(",", "").to_int() else panic("the tally has no count")
 }
 
 // At the normal speed, a frame is too short for two prints.
@@ -23,6 +24,10 @@ pub fn wait_for_print(tab: BrowserTab, number: Int) {
 
 pub fn strides_shown(tab: BrowserTab) -> List<F64> {
   tab.texts(css(".slab text")).flat_map(text => numbers_in(text))
+}
+
+pub fn stretch_labels(tab: BrowserTab) -> List<Text> {
+  List.filled_by(tab.count(css(".stretch")), i => tab.name_of(css(".stretch:nth-of-type({i + 1})")))
 }
 
 pub fn casts_found(tab: BrowserTab) -> Text { tab.texts(css(".cabinet header p"))[0].cut('.').0 }

@@ -1,8 +1,8 @@
 import test_tabs { BrowserTab, css, wait }
 import ./helpers {
   Joules, attribute, casts_found, collect_at, go_back_to, joules, look_at, look_at_now, nudge_at,
-  numbers_in, open_toy, print_count, print_position, strides_shown, strides_up_to, topple, verdict,
-  verdict_detail, wait_for_nosedive, wait_for_print,
+  numbers_in, open_toy, print_count, print_position, print_tally, strides_shown, strides_up_to,
+  topple, verdict, verdict_detail, wait_for_nosedive, wait_for_print,
 }
 
 with test_tabs
@@ -31,7 +31,7 @@ test "after a fall, a print shows the toy and its energy as they were, and Now i
   expect tab.count(css(".dent")) == 0 and tab.count(css(".dazed")) == 0
   expect attribute(tab, ".stage .print:last-child", "transform")
     .starts_with("translate({print_position(tab, 15).to_fixed(0)} ")
-  expect tab.texts(css(".tally")) == ["22 prints over 8.4 m"]
+  expect print_tally(tab) == "22 prints over 8.4 m"
   for key in ["f", "p"] { tab.press(key) }
   expect verdict_detail(tab) == "Print 15 of 22."
   look_at(tab, 10)
@@ -51,10 +51,10 @@ test "looking pauses the toy, Now is where it was, and Resume walks on from ther
   tab = open_toy()
   tab.click("Nudge")
   wait_for_print(tab, 12)
-  (left_at, tally) = (pose(tab), tab.texts(css(".tally")))
+  (left_at, tally) = (pose(tab), print_tally(tab))
   look_at(tab, 5)
   wait(5s)
-  expect tab.texts(css(".tally")) == tally and pose(tab) != left_at
+  expect print_tally(tab) == tally and pose(tab) != left_at
   look_at_now(tab)
   wait(1s)
   expect pose(tab) == left_at and tab.is_visible("Resume")
@@ -128,7 +128,7 @@ test "after a fall it can be taken back, to fall the same way, or to be saved by
   topple(tab, 73)
   expect tab.is_disabled("Go back to here")
   go_back_to(tab, 15)
-  expect tab.texts(css(".tally")) == ["15 prints over 5.8 m"] and verdict(tab) == "Finding its feet"
+  expect print_tally(tab) == "15 prints over 5.8 m" and verdict(tab) == "Finding its feet"
   expect joules(tab) == Joules { hand: 3.7, slope: 8.9, held: 3.7, lost: 8.9 }
   expect tab.count(css(".dent")) == 0
   expect tab.is_focused("Look back") and tab.is_disabled("Go back to here")

@@ -1,43 +1,41 @@
 import test_tabs { BoundingBox, BrowserTab, becomes_true, css, role, wait }
 import ./helpers {
   attribute, casts_found, go_back_to, look_at, nudge_at, numbers_in, open_toy, print_count,
-  set_skeleton, topple, verdict, verdict_detail, wait_for_nosedive, wait_for_print,
+  print_tally, set_skeleton, stretch_labels, strides_shown, strides_up_to, topple, verdict,
+  verdict_detail, wait_for_nosedive, wait_for_print,
 }
 
 with test_tabs
 
-fn labels(tab: BrowserTab) -> List<Text> {
-  List.filled_by(tab.count(css(".stretch")), i => tab.name_of(css(".stretch:nth-of-type({i + 1})")))
-}
-
-fn notches(tab: BrowserTab) -> List<Text> {
+fn notch_labels(tab: BrowserTab) -> List<Text> {
   List.filled_by(tab.count(css(".notch")), i => tab.name_of(css(".notch:nth-of-type({i + 1})")))
 }
 
 test "a fall's scramble stands out, and is gone once the walk is taken back" {
   set_time_limit(120s)
   tab = open_toy()
-  expect labels(tab) == []
+  expect stretch_labels(tab) == []
   topple(tab, 73)
   story: List<Text> = [
     "Finding its feet, prints 1 to 10",
     "Scramble before the tumble, prints 11 to 22",
   ]
-  expect labels(tab) == story and notches(tab) == []
+  expect stretch_labels(tab) == story and notch_labels(tab) == []
   expect tab.name_of(css(".tumble")) == story[1] and casts_found(tab) == "0 of 5 found"
   tab.hover(story[0])
   wait(1s)
   expect tab.texts(role(:tooltip)) == [story[0]]
 
   tab.click(story[1])
-  expect verdict_detail(tab) == "Print 11 of 22." and labels(tab) == story
+  expect verdict_detail(tab) == "Print 11 of 22." and stretch_labels(tab) == story
   go_back_to(tab, 18)
-  expect labels(tab) == ["Finding its feet, prints 1 to 18"] and tab.count(css(".tumble")) == 0
+  expect stretch_labels(tab) == ["Finding its feet, prints 1 to 18"]
+    and tab.count(css(".tumble")) == 0
   tab.press("f")
   wait_for_nosedive(tab)
-  expect notches(tab) == ["Touched in step 19"]
+  expect notch_labels(tab) == ["Touched in step 19"]
   go_back_to(tab, 15)
-  expect labels(tab) == ["Finding its feet, prints 1 to 15"] and notches(tab) == []
+  expect stretch_labels(tab) == ["Finding its feet, prints 1 to 15"] and notch_labels(tab) == []
 }
 
 test "each step in which a knob was moving has a notch, until it's taken back" {
@@ -46,17 +44,60 @@ test "each step in which a knob was moving has a notch, until it's taken back" {
   tab.click("Flick the tail")
   wait_for_print(tab, 25)
   go_back_to(tab, 20)
-  expect labels(tab) == ["Finding its feet, prints 1 to 9", "Waddle, prints 10 to 20"]
+  expect stretch_labels(tab) == ["Finding its feet, prints 1 to 9", "Waddle, prints 10 to 20"]
   expect attribute(tab, ".stretch:nth-of-type(2)", "data-gait") == "waddle"
   tab.type("Tilt", "64")
   tab.click("Resume")
   wait_for_print(tab, 30)
   look_at(tab, 5)
-  expect notches(tab) == ["Touched in step 21", "Touched in step 22", "Touched in step 23"]
+  expect notch_labels(tab) == ["Touched in step 21", "Touched in step 22", "Touched in step 23"]
   go_back_to(tab, 21)
-  expect notches(tab) == ["Touched in step 21"]
+  expect notch_labels(tab) == ["Touched in step 21"]
   go_back_to(tab, 20)
-  expect notches(tab) == []
+  expect notch_labels(tab) == []
+}
+
+test "a knob that's turned and put back in a pause is no touch" {
+  set_time_limit(120s)
+  tab = open_toy()
+  tab.click("Nudge")
+  wait_for_print(tab, 20)
+  tab.click("Pause")
+  tab.type("Left leg's weight", "260")
+  wait(2s)
+  expect tab.count(css(".stage .target")) == 1 and notch_labels(tab) == []
+  tab.click("Reset all")
+  expect tab.count(css(".stage .target")) == 0
+  tab.click("Resume")
+  wait_for_print(tab, 30)
+  expect notch_labels(tab) == []
+  expect stretch_labels(tab) == ["Finding its feet, prints 1 to 9", "Waddle, prints 10 to 30"]
+}
+
+test "one short stride is a shuffle, and a waddle's strides can be too short for their numbers" {
+  set_time_limit(120s)
+  tab = open_toy()
+  set_skeleton(tab, 195, 222, 28, 354)
+  nudge_at(tab, 3)
+  wait_for_print(tab, 20)
+  tab.click("Pause")
+  expect stretch_labels(tab)
+    == ["Shuffle, print 1", "Finding its feet, prints 2 to 10", "Waddle, prints 11 to 20"]
+  expect verdict_detail(tab) == "Steady steps of 95 mm."
+  expect tab.count(css(".slab .print")) == 20 and strides_shown(tab) == []
+  expect strides_up_to(tab, 4) == [75.0, 84.0, 87.0, 90.0]
+}
+
+test "a shuffle that ends on the tail keeps its name, and leaves a dent and a cast" {
+  set_time_limit(120s)
+  tab = open_toy()
+  set_skeleton(tab, 170, 170, 100, 360)
+  nudge_at(tab, 0)
+  expect becomes_true(20s, () => verdict(tab) == "Sat on its tail!")
+  expect verdict_detail(tab) == "After 20 steps, it was too slow to get over its foot."
+  expect stretch_labels(tab) == ["Finding its feet, prints 1 to 12", "Shuffle, prints 13 to 20"]
+  expect print_tally(tab) == "20 prints over 1.1 m" and tab.count(css(".dent")) == 1
+  expect casts_found(tab) == "1 of 5 found"
 }
 
 test "a name that lasts for one print is a stretch too, which the keys can reach" {
@@ -65,7 +106,7 @@ test "a name that lasts for one print is a stretch too, which the keys can reach
   nudge_at(tab, 71)
   wait_for_print(tab, 40)
   tab.click("Pause")
-  expect labels(tab)
+  expect stretch_labels(tab)
     == ["Finding its feet, prints 1 to 23", "Limp, print 24", "Scramble, prints 25 to 40"]
   expect tab.name_of(css(`.stretch[tabindex="0"]`)) == "Scramble, prints 25 to 40"
   tab.press_in("Scramble, prints 25 to 40", "left")
@@ -78,16 +119,16 @@ test "only the last twelve prints of a scramble are renamed, and dwindling ones 
   set_time_limit(120s)
   tab = open_toy()
   topple(tab, 72)
-  expect labels(tab) == [
+  expect stretch_labels(tab) == [
     "Finding its feet, prints 1 to 23",
     "Scramble, prints 24 to 37",
     "Scramble before the tumble, prints 38 to 49",
   ]
 
   set_skeleton(tab, 215, 103, 91, 183)
-  expect notches(tab) == []
+  expect notch_labels(tab) == []
   topple(tab, 2)
-  expect labels(tab) == ["Finding its feet, prints 1 to 6"]
+  expect stretch_labels(tab) == ["Finding its feet, prints 1 to 6"]
 }
 
 test "on a phone the stage, the strip, the slider and the button can all be in sight at once" {
@@ -128,7 +169,7 @@ test "a walk of 1,000 prints fits at 320 px, with each stretch and notch at its 
   expect 0.0 <= strip.x and strip.x + strip.width <= 320.0 and strip.width > 200.0
   boxes = tab.bounding_boxes(css(".stretch"))
   expect boxes.size > 20
-  for i, label in labels(tab) {
+  for i, label in stretch_labels(tab) {
     expect boxes[i].x.is_near(x_of(numbers_in(label.replace(",", ""))[0], count, strip), 0.5)
   }
 

@@ -1,7 +1,7 @@
 import test_tabs { BoundingBox, BrowserTab, becomes_true, css, wait }
 import ./helpers {
-  attribute, look_at, nudge_at, numbers_in, open_toy, print_count, print_position, strides_shown,
-  verdict_detail, wait_for_nosedive, wait_for_print,
+  attribute, look_at, nudge_at, numbers_in, open_toy, print_count, print_position, print_tally,
+  strides_shown, verdict_detail, wait_for_nosedive, wait_for_print,
 }
 import ./rules/nudge
 import ./rules/setup { Setup }
@@ -27,7 +27,7 @@ test "the slab has every landing in order, even with several to a frame" {
       .contains(if i % 2 == 0 { "right" } else { "left" })
   }
 
-  expect tab.texts(css(".tally")) == ["{strides.size} prints over {(total / 1000.0).to_fixed(1)} m"]
+  expect print_tally(tab) == "{strides.size} prints over {(total / 1000.0).to_fixed(1)} m"
 }
 
 test "each dot of the chart reads, against its axis, as the stride on the slab" {
