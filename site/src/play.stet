@@ -2,7 +2,7 @@
 import widgets/toasts
 import ./collection
 import ./rules/cast { Cast, casts_after }
-import ./rules/gait { Gait, read_gait }
+import ./rules/gait { Gait }
 import ./rules/session { Session }
 import ./rules/setup { Knob, Setup, Slope }
 
@@ -28,8 +28,8 @@ pub live is_looking = @looking_at is not none
 // What the stage, the sliders and the figures show.
 pub live shown = if @looking_at is some(number) { @current.as_at(number) } else { @current }
 
-pub live print_count = @current.walk.trackway.prints.size
-pub live reading = read_gait(@current.walk.trackway.prints, @current.walk.touched_at)
+pub live print_count = @current.walk.print_count()
+pub live reading = @current.walk.reading()
 
 // The clock never runs behind a print that's being looked at.
 tested claim if @is_looking { @is_paused == @current.is_walking() }
@@ -84,7 +84,7 @@ pub fn go_back() {
 
 // Flicking a toy that hasn't set off yet is one more way to nudge it.
 pub fn flick(impulse: F64) {
-  claim if old @current.walk.trackway.prints.size > 0 { nudge never called }
+  claim if old @current.walk.print_count() > 0 { nudge never called }
   claim retrace never called and tilt_for never called and go_back never called
   claim if old @looking_at is not none {
     identical(@current, old @current) and @is_paused == old @is_paused

@@ -71,7 +71,7 @@ fn take_cast(prints: [Print], touched_at: Size, setup: Setup) -> Cast? {
 
 // The cast that was due as this print landed, whatever has happened since.
 pub fn cast_at(walk: Walk, number: Int) -> Cast? {
-  require 1 <= number <= walk.trackway.prints.size
+  require 1 <= number <= walk.print_count()
   spec then = walk.as_at(number)
   claim take_cast(then.trackway.prints, then.touched_at, then.setup())
     == if result is some(cast) { some(Cast { ..cast, start: none }) } else { none }
@@ -99,17 +99,15 @@ pub fn cast_at(walk: Walk, number: Int) -> Cast? {
 
 // The casts that were due at the prints after the first `seen`, of which one frame can lay several.
 pub fn casts_after(walk: Walk, seen: Size) -> List<Cast> {
-  require seen <= walk.trackway.prints.size
+  require seen <= walk.print_count()
 
   // None is missed, and none is made up.
-  claim every number in seen + 1..=walk.trackway.prints.size {
+  claim every number in seen + 1..=walk.print_count() {
     if cast_at(walk, number) is some(due) { result.any(cast => identical(cast, due)) }
   }
 
   claim every cast in result {
-    any number in seen + 1..=walk.trackway.prints.size {
-      identical(cast_at(walk, number), some(cast))
-    }
+    any number in seen + 1..=walk.print_count() { identical(cast_at(walk, number), some(cast)) }
   }
 
   walk.trackway.prints[seen..].filter_map(print => cast_at(walk, print.number))
@@ -117,6 +115,6 @@ pub fn casts_after(walk: Walk, seen: Size) -> List<Cast> {
 
 // So it makes no difference where a frame ends.
 pub proof fn a_cast_stays_due(later: Walk, earlier: Walk, number: Int) {
-  require later.continues(earlier) and 1 <= number <= earlier.trackway.prints.size
+  require later.continues(earlier) and 1 <= number <= earlier.print_count()
   claim identical(cast_at(later, number), cast_at(earlier, number))
 }

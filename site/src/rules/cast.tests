@@ -56,7 +56,7 @@ test "a limp whose short step is under 80 mm is cast as a limp" {
 fn expect_to_be_retraced(cast: Cast) {
   session = Session.retracing(json.decode<Cast>(json.encode(cast)))
   var walk = copy session.walk
-  while walk.trackway.prints.size < 10 and walk.take_step() {}
+  while walk.print_count() < 10 and walk.take_step() {}
   laid = walk.trackway.prints
   expect any first in 0..laid.size - 7 {
     every i in 0..8 { (laid[first + i].stride - cast.strides[i]).abs() <= 3 }
@@ -69,7 +69,7 @@ fn expect_to_be_retraced(cast: Cast) {
 // Compares the walk as it opens with one that's watched from its first step.
 fn expect_to_be_shown(cast: Cast) {
   var shown = Session.showing(cast), watched = Session.retracing(cast)
-  opening = shown.walk.trackway.prints.size
+  opening = shown.walk.print_count()
   walk_to(edit watched, opening)
   expect shown == watched and shown.is_walking() and opening <= 20
 
@@ -104,10 +104,10 @@ test "however a cast was come by, setting it up again lays its strides" (seed: u
 test "a cast is retraced exactly, even where the toy's energy was rounded" {
   var dice = random.new(each(1824, 4156, 5483, 6002)), walk = nudge.nudged(random_setup(edit dice))
   var casts = 0
-  while walk.trackway.prints.size < 66 and walk.take_step() {
+  while walk.print_count() < 66 and walk.take_step() {
     cast = cast_from(walk) else continue
     var again = Session.retracing(json.decode<Cast>(json.encode(cast))).walk
-    for _ in 0..8 + walk.trackway.prints.size % 2 { expect again.take_step() }
+    for _ in 0..8 + walk.print_count() % 2 { expect again.take_step() }
     expect again.toy.walker.motion == walk.toy.walker.motion
     casts += 1
   }
@@ -133,7 +133,7 @@ test "a saved start that was edited by hand can't make the toy panic" (seed: u64
 test "a waddle, a limp and a jig open at the first print that can name them" {
   (slope, gait, opening) = each((44, Gait.waddle, 6), (64, Gait.limp, 8), (69, Gait.jig, 20))
   cast = first_cast(Setup { slope }, gait)
-  expect Session.showing(cast).walk.trackway.prints.size == opening
+  expect Session.showing(cast).walk.print_count() == opening
   expect_to_be_retraced(cast)
 }
 
@@ -151,7 +151,7 @@ test "a scramble, a shuffle and a cast with no start open on fresh clay" {
 
 test "a jig that's named early and then lost opens where its name comes back to stay" {
   var session = Session.showing(first_cast(Setup { slope: 57, left_weight: 295 }, :jig))
-  expect session.marks.size == 20
+  expect session.walk.print_count() == 20
   walk_to(edit session, 40)
   expect session.marks[11].gait == :jig and session.marks[18].gait == :settling
   expect session.marks[19..].all(mark => mark.gait == :jig)
@@ -176,5 +176,5 @@ test "a saved start that balances for ever opens on fresh clay" {
   var session = Session.showing(cast)
   expect session == Session.retracing(cast)
   session.pass(300.0)
-  expect session.is_walking() and session.marks.is_empty()
+  expect session.is_walking() and session.walk.print_count() == 0
 }

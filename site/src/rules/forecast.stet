@@ -14,7 +14,7 @@ pub data Outcome { key slope: Slope, gait: Gait? = none, strides: List<Int> = []
 // The walk after this many more steps with hands off, if it lasts.
 fn walked_on(take walk: Walk, steps: Size) -> Walk? {
   claim if result is some(later) {
-    later.trackway.prints.size == old walk.trackway.prints.size + steps
+    later.print_count() == old walk.print_count() + steps
       and later.touched_at == old walk.touched_at
       and later.setup() == old walk.setup()
       and (steps == 0 or later.ending is none)
@@ -29,13 +29,13 @@ fn walked_on(take walk: Walk, steps: Size) -> Walk? {
 
 pub fn gait_after(walk: Walk, steps: Size) -> Gait? {
   later = try walked_on(walk, steps)
-  read_gait(later.trackway.prints, later.touched_at).gait
+  later.reading().gait
 }
 
 // The walk that a nudge gives, with hands off, if it lasts.
 fn trial(setup: Setup) -> Walk? {
   claim if result is some(walk) {
-    walk.trackway.prints.size == 60 and walk.ending is none and walk.setup() == setup
+    walk.print_count() == 60 and walk.ending is none and walk.setup() == setup
   }
 
   claim if result is none { last Walk.take_step returned false }
@@ -67,7 +67,7 @@ pub fn try_out(setup: Setup) -> Outcome {
     if not strides.has(print.stride) { strides.push(print.stride) }
   }
 
-  Outcome { slope: setup.slope, gait: read_gait(walk.trackway.prints, 0).gait, strides }
+  Outcome { slope: setup.slope, gait: walk.reading().gait, strides }
 }
 
 // The middle of the longest unbroken run of this gait, which is where it's surest to be found.

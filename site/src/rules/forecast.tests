@@ -16,7 +16,7 @@ test "the best slope for a gait is in the middle of its widest band" {
 
 test "the map says what a nudge on the page would give, sixty steps later" (setup: Setup) {
   var session = Session.nudged(setup)
-  while session.is_walking() and session.walk.trackway.prints.size < 60 { session.pass(0.005) }
+  while session.is_walking() and session.walk.print_count() < 60 { session.pass(0.005) }
   prints = session.walk.trackway.prints
   outcome = try_out(setup)
   if session.is_walking() {

@@ -30,7 +30,7 @@ pub data Tick {
 
 pub fn watch_tick(edit session: Session) -> Tick {
   was = session.walk.toy
-  count = session.walk.trackway.prints.size
+  count = session.walk.print_count()
   session.pass(tick_seconds)
   Tick {
     before: was.walker,
@@ -99,9 +99,7 @@ pub fn play_until_it_stalls() -> Session {
 
 // Lets the clock run until this print has landed, or the walk has ended.
 pub fn walk_to(edit session: Session, number: Int) {
-  while session.is_walking() and session.walk.trackway.prints.size < number {
-    session.pass(tick_seconds)
-  }
+  while session.is_walking() and session.walk.print_count() < number { session.pass(tick_seconds) }
 }
 
 // The cast that was due at a walk's newest print.
@@ -110,7 +108,7 @@ pub fn cast_from(walk: Walk) -> Cast? { cast_at(walk, try walk.trackway.prints.l
 // The cast of this gait that a nudge puts in an empty cabinet.
 pub fn first_cast(setup: Setup, gait: Gait) -> Cast {
   var walk = nudge.nudged(setup)
-  while walk.trackway.prints.size < 100 and walk.take_step() {
+  while walk.print_count() < 100 and walk.take_step() {
     if cast_from(walk) is some(found) and found.gait == gait { return found }
   }
 

@@ -28,7 +28,7 @@ pub type Session {
   claim @has_started or (@walk.trackway.prints.is_empty() and @walk.touched_steps.is_empty())
   claim @ticks >= 0 and every mark in @marks { mark.ticks >= 0 }
   // Each print keeps the name that was read from the prints up to it.
-  claim @marks.size == @walk.trackway.prints.size
+  claim @marks.size == @walk.print_count()
   claim every i, mark in @marks {
     mark.gait == read_gait(@walk.trackway.prints[..i + 1], @walk.landings[i].touched_at).gait
   }
@@ -106,7 +106,7 @@ pub fn Session.showing(cast: Cast) -> Session {
   spec ahead = fresh.rehearsed()
   spec can_name = cast.start is not none
     and cast.gait is :waddle | :limp | :jig
-    and any i in 0..ahead.marks.size { ahead.walks_on_as(cast.gait, i) }
+    and any i in 0..ahead.walk.print_count() { ahead.walks_on_as(cast.gait, i) }
   claim if can_name {
     read_gait(prints, result.walk.touched_at).gait == cast.gait
       and identical(result, ahead.as_at(prints.size))
@@ -129,17 +129,19 @@ pub fn Session.showing(cast: Cast) -> Session {
 // A copy that has been walked in private to its twentieth print, if it gets that far.
 fn Session.rehearsed(self) -> Session {
   proved require @marks.is_empty() and @walk.touched_steps.is_empty() and @walk.setup() == @wanted
-  claim result.marks.size <= 20 and result.is_left_alone_since(self)
-  claim result.marks.size == 20 or not result.is_walking() or result.ticks - @ticks == 200 * 120
+  claim result.walk.print_count() <= 20 and result.is_left_alone_since(self)
+  claim result.walk.print_count() == 20
+    or not result.is_walking()
+    or result.ticks - @ticks == 200 * 120
 
   var ahead = copy self
 
   // A saved start could teeter for ever, so it gets ten seconds a step, as in Walk.take_step.
   for ticks in 0..latest_opening * 10 * ticks_a_second {
-    invariant ahead.marks.size <= 20 and ahead.ticks == @ticks + ticks
+    invariant ahead.walk.print_count() <= 20 and ahead.ticks == @ticks + ticks
     invariant ahead.is_left_alone_since(self)
 
-    if not ahead.is_walking() or ahead.marks.size >= latest_opening { break }
+    if not ahead.is_walking() or ahead.walk.print_count() >= latest_opening { break }
     ahead.tick()
   }
 
@@ -168,13 +170,13 @@ fn Session.walks_on_as(self, gait: Gait, index: Size) -> Bool {
 // four for a while, so opening at an earlier stretch could bring the wait back.
 fn Session.opening_for(self, gait: Gait) -> Int? {
   claim if result is some(number) {
-    1 <= number <= @marks.size and @walks_on_as(gait, number - 1)
+    1 <= number <= @walk.print_count() and @walks_on_as(gait, number - 1)
   } else {
-    every i in 0..@marks.size { not @walks_on_as(gait, i) }
+    every i in 0..@walk.print_count() { not @walks_on_as(gait, i) }
   }
 
   var opening: Int? = none
-  for i in 0..@marks.size {
+  for i in 0..@walk.print_count() {
     is_new = i == 0 or not @walks_on_as(gait, i - 1)
     if is_new and @walks_on_as(gait, i) { opening = i + 1 }
   }
@@ -191,13 +193,13 @@ pub spec fn Session.continues(self, earlier: Session) -> Bool {
 
 // Whatever has been done since a landing is forgotten by going back to it.
 pub proof fn the_past_is_fixed(later: Session, earlier: Session, number: Int) {
-  require later.continues(earlier) and 1 <= number <= earlier.walk.trackway.prints.size
+  require later.continues(earlier) and 1 <= number <= earlier.walk.print_count()
   claim identical(later.as_at(number), earlier.as_at(number))
 }
 
 // So is having gone back before.
 pub proof fn going_back_twice(session: Session, first: Int, second: Int) {
-  require 1 <= second <= first <= session.walk.trackway.prints.size
+  require 1 <= second <= first <= session.walk.print_count()
   claim identical(session.as_at(first).as_at(second), session.as_at(second))
 
   prove every number in 1..=first {
@@ -280,7 +282,7 @@ pub fn Session.flick(edit self, impulse: F64) {
 
 // The session as it was just after this print.
 pub fn Session.as_at(self, number: Int) -> Session {
-  require 1 <= number <= @walk.trackway.prints.size
+  require 1 <= number <= @walk.print_count()
   claim result.walk.trackway.prints == @walk.trackway.prints[..number]
   claim identical(result.walk.toy, @walk.landings[number - 1].toy)
   claim read_gait(result.walk.trackway.prints, result.walk.touched_at).gait
@@ -331,20 +333,20 @@ fn Session.gait_ahead(self) -> Gait? {
   proved require @is_walking()
   claim if @walk.setup() == @wanted { result == gait_after(@walk, 60) }
 
-  var ahead = copy self, count = @walk.trackway.prints.size
+  var ahead = copy self, count = @walk.print_count()
   while ahead.is_walking() and ahead.walk.setup() != @wanted {
-    count = ahead.walk.trackway.prints.size
+    count = ahead.walk.print_count()
     ahead.tick()
   }
 
   // A tick moves the knobs before the toy, so the last one's print comes after they've arrived.
-  gait_after(ahead.walk, count + trial_steps - ahead.walk.trackway.prints.size)
+  gait_after(ahead.walk, count + trial_steps - ahead.walk.print_count())
 }
 
 fn Session.tick(edit self) {
   proved require @is_walking()
   claim @walk.trackway.continues(old @walk.trackway)
-  claim @walk.trackway.prints.size - old @walk.trackway.prints.size
+  claim @walk.print_count() - old @walk.print_count()
     == if @walk.toy.walker.stance == old @walk.toy.walker.stance { 0 } else { 1 }
   claim if old @walk.setup() == old @wanted {
     @walk.toy.from_hand == old @walk.toy.from_hand and @walk.setup() == @wanted
@@ -363,8 +365,8 @@ fn Session.tick(edit self) {
 
   // Going back to a print that this lays gives the session that it leaves, with no time owed.
   claim @continues(old self) and @walk.is_notched_from(old @walk, @walk.setup() != was.setup)
-  claim if @marks.size > old @marks.size {
-    identical(@as_at(@marks.size), Session { ..self, seconds_owed: 0.0 })
+  claim if @walk.print_count() > old @walk.print_count() {
+    identical(@as_at(@walk.print_count()), Session { ..self, seconds_owed: 0.0 })
   }
 
   // A toy that's still walking has made its move, so it never hangs in mid-stride.
@@ -379,10 +381,10 @@ fn Session.tick(edit self) {
 
   @ticks += 1
   if @walk.setup() != @wanted { @walk.adjust(@eased_setup()) }
+  count = @walk.print_count()
   @walk.tick()
-  if @walk.trackway.prints.size > @marks.size {
-    reading = read_gait(@walk.trackway.prints, @walk.touched_at)
-    @marks.push(Mark { wanted: @wanted, ticks: @ticks, gait: reading.gait })
+  if @walk.print_count() > count {
+    @marks.push(Mark { wanted: @wanted, ticks: @ticks, gait: @walk.reading().gait })
   }
 }
 

@@ -167,7 +167,7 @@ test "taken back to any print, again and again, it's the session that it was the
       if watch_tick(edit session).new_prints.size > 0 { copies.push(session) }
     }
 
-    expect session.walk.trackway.prints.size == copies.size
+    expect session.walk.print_count() == copies.size
     for i, then in copies { expect session.as_at(i + 1) == then }
     if copies.is_empty() { return }
     copies.truncate(1 + dice.below(copies.size))
@@ -180,15 +180,15 @@ test "taken back and left alone, it lays the same prints and meets the same end,
   session.pass(3.0)
   session.turn(:slope, 80)
   session.turn(:foot_curve, 60)
-  first = session.walk.trackway.prints.size + 1
+  first = session.walk.print_count() + 1
   session.pass(60.0)
-  expect session.walk.fall() is not none and session.walk.trackway.prints.size > first + 5
-  for number in first..=session.walk.trackway.prints.size {
+  expect session.walk.fall() is not none and session.walk.print_count() > first + 5
+  for number in first..=session.walk.print_count() {
     var again = session.as_at(number)
 
     // The time that was left over after the fall isn't owed to it.
     again.pass(0.0)
-    expect again.is_walking() and again.walk.trackway.prints.size == number
+    expect again.is_walking() and again.walk.print_count() == number
     while again.is_walking() { again.pass(0.003 * F64(number)) }
     expect again.walk == session.walk
   }
@@ -203,6 +203,6 @@ test "a toy that fell as it landed meets that very end if it's taken back there"
   start = cast.Start { motion, at: 0 }
   var session = Session.retracing(Cast { gait: :jig, setup: Setup {}, strides: [], start })
   session.pass(tick_seconds)
-  expect session.walk.trackway.prints.size == 1 and session.walk.fall() is not none
+  expect session.walk.print_count() == 1 and session.walk.fall() is not none
   expect session.as_at(1) == session
 }

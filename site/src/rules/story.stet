@@ -20,20 +20,23 @@ pub data Stretch { key first: Int, last: Int, name: Name }
 spec fn is_before_tumble(session: Session, number: Int) -> Bool {
   session.walk.ending is some(:fell(_))
     and looks_scrambled(session.walk.trackway.prints)
-    and session.marks.size - number < 12
-    and every i in number - 1..session.marks.size { session.marks[i].gait is :settling | :scramble }
+    and session.walk.print_count() - number < 12
+    and every i in number - 1..session.walk.print_count() {
+      session.marks[i].gait is :settling | :scramble
+    }
 }
 
 // How many of the closing prints are the scramble before a tumble.
 fn tumble_length(session: Session) -> Size {
-  claim every number in 1..=session.marks.size {
-    (session.marks.size - number < result) == is_before_tumble(session, number)
+  claim every number in 1..=session.walk.print_count() {
+    (session.walk.print_count() - number < result) == is_before_tumble(session, number)
   }
 
   if session.walk.fall() is none or not looks_scrambled(session.walk.trackway.prints) { return 0 }
+  count = session.walk.print_count()
   var length = 0
-  while length < min(longest_tumble, session.marks.size) {
-    if session.marks[session.marks.size - 1 - length].gait is not :settling | :scramble { break }
+  while length < min(longest_tumble, count) {
+    if session.marks[count - 1 - length].gait is not :settling | :scramble { break }
     length += 1
   }
 
@@ -41,7 +44,7 @@ fn tumble_length(session: Session) -> Size {
 }
 
 pub fn name_at(session: Session, number: Int) -> Name {
-  require 1 <= number <= session.marks.size
+  require 1 <= number <= session.walk.print_count()
   claim (result == :before_tumble) == is_before_tumble(session, number)
   claim result == :before_tumble or result == :gait(session.marks[number - 1].gait)
 
@@ -49,25 +52,26 @@ pub fn name_at(session: Session, number: Int) -> Name {
   claim result.tone().fits(session.walk.trackway.prints[..number])
 
   // The count is tested first, so that a long walk's strides aren't read again for every print.
-  later = session.marks.size - number
+  later = session.walk.print_count() - number
   if later < longest_tumble and later < tumble_length(session) { return :before_tumble }
   :gait(session.marks[number - 1].gait)
 }
 
 pub fn stretches(session: Session) -> List<Stretch> {
   // They cover the whole walk in order, each print has its own name, and neighbors differ.
-  claim (result.first()?.first else 1) == 1 and (result.last()?.last else 0) == session.marks.size
+  claim (result.first()?.first else 1) == 1
+    and (result.last()?.last else 0) == session.walk.print_count()
   claim every i in 1..result.size {
     result[i].first == result[i - 1].last + 1 and result[i].name != result[i - 1].name
   }
 
   claim every stretch in result {
-    1 <= stretch.first <= stretch.last <= session.marks.size
+    1 <= stretch.first <= stretch.last <= session.walk.print_count()
       and every number in stretch.first..=stretch.last { name_at(session, number) == stretch.name }
   }
 
   var all = List<Stretch>()
-  for number in 1..=session.marks.size {
+  for number in 1..=session.walk.print_count() {
     name = name_at(session, number)
     if all.last()?.name == name {
       all[all.size - 1].last = number

@@ -1,5 +1,6 @@
 // One trip down the ramp, from the nudge to the tumble. It keeps the rule that each landing leaves
 // exactly one print.
+import ./gait { Reading, read_gait }
 import ./setup { Setup }
 import ./mechanics { Motion }
 import ./toy { Toy, hand_work, is_paid_for, slope_work }
@@ -55,6 +56,10 @@ pub fn Walk.new(setup: Setup, motion: Motion, head_start: Int = 0) -> Walk {
 }
 
 pub fn Walk.setup(self) -> Setup { @toy.walker.setup }
+pub fn Walk.print_count(self) -> Size { @trackway.prints.size }
+
+// The gait as of the newest print, and given the last touch.
+pub fn Walk.reading(self) -> Reading { read_gait(@trackway.prints, @touched_at) }
 
 // The clay is smooth, and all of the toy's energy is from the hand that stood it there.
 pub spec fn Walk.is_fresh(self) -> Bool {
@@ -67,7 +72,7 @@ pub spec fn Walk.is_fresh(self) -> Bool {
 
 // Nothing that's recorded up to the earlier walk's last print has changed.
 pub spec fn Walk.continues(self, earlier: Walk) -> Bool {
-  count = earlier.trackway.prints.size
+  count = earlier.print_count()
   @trackway.continues(earlier.trackway)
     and (every i in 0..count { identical(@landings[i], earlier.landings[i]) })
     and every number in 1..=count { @touched_up_to(number) == earlier.touched_up_to(number) }
@@ -89,16 +94,16 @@ pub fn Walk.tick(edit self) {
   claim if @toy.walker.stance == old @toy.walker.stance {
     @trackway.prints == earlier
   } else {
-    @trackway.prints.size == earlier.size + 1 and @trackway.prints[..earlier.size] == earlier
+    @print_count() == earlier.size + 1 and @trackway.prints[..earlier.size] == earlier
   }
 
   // Each landing is recorded in full, and the earlier ones stay as they were.
   claim @continues(old self) and @touched_steps == old @touched_steps
-  claim if @trackway.prints.size > earlier.size { identical(@as_at(earlier.size + 1), self) }
+  claim if @print_count() > earlier.size { identical(@as_at(earlier.size + 1), self) }
 
   // There's no print without a footfall, and no foot sinks in ahead without a print.
   spec was = old @toy.walker
-  claim if @trackway.prints.size > earlier.size {
+  claim if @print_count() > earlier.size {
     was.is_about_to_land()
   } else {
     not foot_comes_down(was.motion.angles, @toy.walker.motion.angles)
@@ -141,7 +146,7 @@ pub fn Walk.tick(edit self) {
 
 // The walk as it was just after this print.
 pub fn Walk.as_at(self, number: Int) -> Walk {
-  require 1 <= number <= @trackway.prints.size
+  require 1 <= number <= @print_count()
   claim result.trackway.prints == @trackway.prints[..number]
   claim identical(result.toy, @landings[number - 1].toy)
   claim every step: Int {
@@ -162,7 +167,7 @@ pub fn Walk.as_at(self, number: Int) -> Walk {
 // A touch before the walk's end adds the step that's under way, and nothing else adds or loses one.
 pub spec fn Walk.is_notched_from(self, earlier: Walk, was_touched: Bool) -> Bool {
   every step: Int {
-    is_new = was_touched and earlier.ending is none and step == earlier.trackway.prints.size + 1
+    is_new = was_touched and earlier.ending is none and step == earlier.print_count() + 1
     @touched_steps.has(step) == (is_new or earlier.touched_steps.has(step))
   }
 }
@@ -172,7 +177,7 @@ pub fn Walk.flick(edit self, impulse: F64) {
   spec was = old @toy.walker
   claim @toy.from_hand == old @toy.from_hand + hand_work(was, @toy.walker)
   claim identical(@toy.walker, if old @ending is none { was.flicked(impulse) } else { was })
-  claim if old @ending is none { @touched_at == @trackway.prints.size }
+  claim if old @ending is none { @touched_at == @print_count() }
   claim @continues(old self) and @is_notched_from(old self, true)
 
   if @ending is not none { return }
@@ -186,7 +191,7 @@ pub fn Walk.adjust(edit self, setup: Setup) {
   spec was = old @toy.walker
   claim @toy.from_hand == old @toy.from_hand + hand_work(was, @toy.walker)
   claim identical(@toy.walker, Walker { ..was, setup })
-  claim @touched_at == if setup == was.setup { old @touched_at } else { @trackway.prints.size }
+  claim @touched_at == if setup == was.setup { old @touched_at } else { @print_count() }
   claim @continues(old self) and @is_notched_from(old self, setup != was.setup)
 
   if setup == @setup() { return }
@@ -195,27 +200,25 @@ pub fn Walk.adjust(edit self, setup: Setup) {
 }
 
 fn Walk.note_touch(edit self) {
-  @touched_at = @trackway.prints.size
-  step = @trackway.prints.size + 1
+  @touched_at = @print_count()
+  step = @print_count() + 1
   if @ending is none and @touched_steps.last() != step { @touched_steps.push(step) }
 }
 
 // Goes on to the next landing, and returns false if the walk ends first.
 pub fn Walk.take_step(edit self) -> Bool {
-  claim if result {
-    @trackway.prints.size == old @trackway.prints.size + 1 and @ending is none
-  }
+  claim if result { @print_count() == old @print_count() + 1 and @ending is none }
 
-  claim result or @ending is not none or @trackway.prints.size == old @trackway.prints.size
+  claim result or @ending is not none or @print_count() == old @print_count()
   claim @setup() == old @setup() and @toy.from_hand == old @toy.from_hand
 
-  count = @trackway.prints.size
+  count = @print_count()
 
   // A toy that has teetered on one foot for ten seconds isn't walking.
   for _ in 0..10 * walker.ticks_a_second {
     @tick()
     if @ending is not none { return false }
-    if @trackway.prints.size > count { return true }
+    if @print_count() > count { return true }
   }
 
   false

@@ -17,7 +17,7 @@ test "each thud in the energy account has one print, under the foot that made it
       expect F64(walk.trackway.length()).is_near(sole * 1000.0, 0.01)
     }
 
-    expect walk.trackway.prints.size == thuds
+    expect walk.print_count() == thuds
   }
 
   expect thuds > 15
@@ -25,7 +25,7 @@ test "each thud in the energy account has one print, under the foot that made it
 
 test "on a level ramp its strides dwindle until it falls, and then nothing more happens" {
   var walk = pushed(Setup { slope: 0 })
-  while walk.take_step() { expect walk.trackway.prints.size < 300 }
+  while walk.take_step() { expect walk.print_count() < 300 }
   strides = walk.trackway.prints.map(print => print.stride)
   expect strides == strides.sorted().reversed()
   expect walk.fall() is not none and walk.toy.walker.motion.rates == Pair {}
@@ -40,7 +40,7 @@ type Event = wait(u8) | flick(i8) | adjust(Setup)
 test "whatever a hand does, only time prints, and the account balances" (events: List<Event>) {
   var walk = pushed(Setup { slope: 30 })
   for event in events {
-    (prints, from_hand) = (walk.trackway.prints.size, walk.toy.from_hand)
+    (prints, from_hand) = (walk.print_count(), walk.toy.from_hand)
     match event {
       :wait(ticks) => for _ in 0..Int(ticks) { walk.tick() }
       :flick(strength) => walk.flick(F64(strength) / 1000.0)
@@ -52,7 +52,7 @@ test "whatever a hand does, only time prints, and the account balances" (events:
     if event is :wait(_) {
       expect toy.from_hand == from_hand
     } else {
-      expect walk.trackway.prints.size == prints
+      expect walk.print_count() == prints
     }
   }
 }

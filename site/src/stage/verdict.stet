@@ -20,7 +20,7 @@ fn title(session: Session, reading: Reading) -> Text {
 
 fn detail(session: Session, reading: Reading) -> Text {
   if not session.has_started { return "After that, it's all gravity." }
-  steps = session.walk.trackway.prints.size.with_noun("step", "steps")
+  steps = session.walk.print_count().with_noun("step", "steps")
   match session.walk.ending {
     some(:fell(:on_nose)) => "After {steps}, its free leg wasn't there to catch it."
     some(:fell(:on_tail)) => "After {steps}, it was too slow to get over its foot."
