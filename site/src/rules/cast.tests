@@ -75,9 +75,13 @@ fn expect_to_be_shown(cast: Cast) {
 
   is_named = read_gait(shown.walk.trackway.prints, 0).gait == cast.gait
   walk_to(edit watched, 20)
+  is_ever_named = any number in 1..=watched.walk.print_count() {
+    watched.gait_at(number) == cast.gait
+  }
+
   match cast.gait {
     :waddle | :limp => expect is_named
-    :jig if watched.marks.any(mark => mark.gait == :jig) => expect is_named
+    :jig if is_ever_named => expect is_named
     else => expect opening == 0
   }
 
@@ -153,8 +157,8 @@ test "a jig that's named early and then lost opens where its name comes back to 
   var session = Session.showing(first_cast(Setup { slope: 57, left_weight: 295 }, :jig))
   expect session.walk.print_count() == 20
   walk_to(edit session, 40)
-  expect session.marks[11].gait == :jig and session.marks[18].gait == :settling
-  expect session.marks[19..].all(mark => mark.gait == :jig)
+  expect session.gait_at(12) == :jig and session.gait_at(19) == :settling
+  expect every number in 20..=40 { session.gait_at(number) == :jig }
 }
 
 test "a jig whose first twenty prints don't repeat as one opens on fresh clay" {

@@ -11,28 +11,30 @@ import ./walker { Walker, tick_seconds, ticks_a_second }
 // A cast that's set up again may open as late as this print.
 const latest_opening = 20
 
-// What a session keeps of each landing, beside what its walk does. The count of ticks decides when
-// a knob next moves, and `gait` is the name that the caption gave then.
-pub data Mark { wanted: Setup, ticks: Int, gait: Gait }
+// What a session knows of a landing and its Walk doesn't: where the knobs had been put, the count
+// of ticks that says when each next moves, and the gait that the caption named. A Walk does without
+// these, so that the map's trials needn't read a gait at every print.
+data KnobsAndGait { wanted: Setup, ticks: Int, gait: Gait }
 
 pub type Session {
   // Where the knobs have been put. A walking toy catches up with this gradually.
   pub readonly wanted: Setup,
   pub readonly walk: Walk,
   pub readonly has_started: Bool = false,
-  pub readonly marks: List<Mark> = [],
+  // There's one for each print, in step with the walk's landings.
+  knobs_and_gaits: List<KnobsAndGait> = [],
   ticks: Int = 0,
   seconds_owed: F64 = 0.0,
 }
   // The clay is smooth until the toy is nudged, so standing it up afresh wipes nothing out.
   claim @has_started or (@walk.trackway.prints.is_empty() and @walk.touched_steps.is_empty())
-  claim @ticks >= 0 and every mark in @marks { mark.ticks >= 0 }
+  claim @ticks >= 0 and every kept in @knobs_and_gaits { kept.ticks >= 0 }
   // Each print keeps the name that was read from the prints up to it.
-  claim @marks.size == @walk.print_count()
-  claim every i, mark in @marks {
-    mark.gait == read_gait(@walk.trackway.prints[..i + 1], @walk.landings[i].touched_at).gait
+  claim @knobs_and_gaits.size == @walk.print_count()
+  claim every i, kept in @knobs_and_gaits {
+    kept.gait == read_gait(@walk.trackway.prints[..i + 1], @walk.landings[i].touched_at).gait
   }
-  claim every i, mark in @marks { mark.gait.fits(@walk.trackway.prints[..i + 1]) }
+  claim every i, kept in @knobs_and_gaits { kept.gait.fits(@walk.trackway.prints[..i + 1]) }
 
 // A sudden change would knock the toy over, so each knob takes this long to move by one.
 table ticks_a_notch(knob: Knob) -> Int {
@@ -128,7 +130,9 @@ pub fn Session.showing(cast: Cast) -> Session {
 
 // A copy that has been walked in private to its twentieth print, if it gets that far.
 fn Session.rehearsed(self) -> Session {
-  proved require @marks.is_empty() and @walk.touched_steps.is_empty() and @walk.setup() == @wanted
+  proved require @walk.print_count() == 0
+    and @walk.touched_steps.is_empty()
+    and @walk.setup() == @wanted
   claim result.walk.print_count() <= 20 and result.is_left_alone_since(self)
   claim result.walk.print_count() == 20
     or not result.is_walking()
@@ -155,7 +159,7 @@ spec fn Session.is_left_alone_since(self, start: Session) -> Bool {
     and @walk.toy.from_hand == start.walk.toy.from_hand
     and @walk.touched_at == 0
     and @walk.touched_steps.is_empty()
-    and (every mark in @marks { mark.wanted == start.wanted })
+    and (every kept in @knobs_and_gaits { kept.wanted == start.wanted })
     and every landed in @walk.landings {
       landed.touched_at == 0 and landed.toy.from_hand == start.walk.toy.from_hand
     }
@@ -163,7 +167,7 @@ spec fn Session.is_left_alone_since(self, start: Session) -> Bool {
 
 // Whether the caption gave this name at a landing, which it doesn't if the toy fell there.
 fn Session.walks_on_as(self, gait: Gait, index: Size) -> Bool {
-  @marks[index].gait == gait and @walk.landings[index].ending is none
+  @knobs_and_gaits[index].gait == gait and @walk.landings[index].ending is none
 }
 
 // The print that begins the last stretch with this name. A jig of eight steps can pass for one of
@@ -186,9 +190,20 @@ fn Session.opening_for(self, gait: Gait) -> Int? {
 
 pub fn Session.is_walking(self) -> Bool { @has_started and @walk.ending is none }
 
+// The gait that the caption named as this print landed.
+pub fn Session.gait_at(self, number: Int) -> Gait {
+  require 1 <= number <= @walk.print_count()
+  claim result
+    == read_gait(@walk.trackway.prints[..number], @walk.landings[number - 1].touched_at).gait
+  claim result.fits(@walk.trackway.prints[..number])
+
+  @knobs_and_gaits[number - 1].gait
+}
+
 // Nothing that's recorded up to the earlier session's last print has changed.
 pub spec fn Session.continues(self, earlier: Session) -> Bool {
-  @walk.continues(earlier.walk) and every i, mark in earlier.marks { @marks[i] == mark }
+  @walk.continues(earlier.walk)
+    and every i, kept in earlier.knobs_and_gaits { @knobs_and_gaits[i] == kept }
 }
 
 // Whatever has been done since a landing is forgotten by going back to it.
@@ -285,15 +300,14 @@ pub fn Session.as_at(self, number: Int) -> Session {
   require 1 <= number <= @walk.print_count()
   claim result.walk.trackway.prints == @walk.trackway.prints[..number]
   claim identical(result.walk.toy, @walk.landings[number - 1].toy)
-  claim read_gait(result.walk.trackway.prints, result.walk.touched_at).gait
-    == @marks[number - 1].gait
+  claim read_gait(result.walk.trackway.prints, result.walk.touched_at).gait == @gait_at(number)
 
-  Mark { wanted, ticks, .. } = @marks[number - 1]
+  KnobsAndGait { wanted, ticks, .. } = @knobs_and_gaits[number - 1]
   Session {
     wanted,
     walk: @walk.as_at(number),
     has_started: true,
-    marks: @marks[..number].list(),
+    knobs_and_gaits: @knobs_and_gaits[..number].list(),
     ticks,
   }
 }
@@ -384,7 +398,11 @@ fn Session.tick(edit self) {
   count = @walk.print_count()
   @walk.tick()
   if @walk.print_count() > count {
-    @marks.push(Mark { wanted: @wanted, ticks: @ticks, gait: @walk.reading().gait })
+    @knobs_and_gaits.push(KnobsAndGait {
+      wanted: @wanted,
+      ticks: @ticks,
+      gait: @walk.reading().gait,
+    })
   }
 }
 

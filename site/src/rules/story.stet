@@ -21,8 +21,8 @@ spec fn is_before_tumble(session: Session, number: Int) -> Bool {
   session.walk.ending is some(:fell(_))
     and looks_scrambled(session.walk.trackway.prints)
     and session.walk.print_count() - number < 12
-    and every i in number - 1..session.walk.print_count() {
-      session.marks[i].gait is :settling | :scramble
+    and every later in number..=session.walk.print_count() {
+      session.gait_at(later) is :settling | :scramble
     }
 }
 
@@ -36,7 +36,7 @@ fn tumble_length(session: Session) -> Size {
   count = session.walk.print_count()
   var length = 0
   while length < min(longest_tumble, count) {
-    if session.marks[count - 1 - length].gait is not :settling | :scramble { break }
+    if session.gait_at(count - length) is not :settling | :scramble { break }
     length += 1
   }
 
@@ -46,7 +46,7 @@ fn tumble_length(session: Session) -> Size {
 pub fn name_at(session: Session, number: Int) -> Name {
   require 1 <= number <= session.walk.print_count()
   claim (result == :before_tumble) == is_before_tumble(session, number)
-  claim result == :before_tumble or result == :gait(session.marks[number - 1].gait)
+  claim result == :before_tumble or result == :gait(session.gait_at(number))
 
   // No print is called repeating unless the strides up to it repeat, and the tumble hides no gait.
   claim result.tone().fits(session.walk.trackway.prints[..number])
@@ -54,7 +54,7 @@ pub fn name_at(session: Session, number: Int) -> Name {
   // The count is tested first, so that a long walk's strides aren't read again for every print.
   later = session.walk.print_count() - number
   if later < longest_tumble and later < tumble_length(session) { return :before_tumble }
-  :gait(session.marks[number - 1].gait)
+  :gait(session.gait_at(number))
 }
 
 pub fn stretches(session: Session) -> List<Stretch> {

@@ -11,8 +11,9 @@ import ./walker { Fall, Walker, foot_comes_down }
 // only as a foot comes down, which leaves it standing on both.
 pub type Ending = fell(Fall) | stalled
 
-// How a walk stood at the end of the tick that laid a print. It has an ending only if the toy
-// landed in the splits, and so fell in that same tick.
+// A Print is only what's left in the clay. Its Landing is how the rest of the walk stood at the end
+// of that tick. It has an ending only if the toy landed in the splits, and so fell in that same
+// tick.
 pub data Landing { toy: Toy, ending: Ending?, touched_at: Size }
 
 pub type Walk {
