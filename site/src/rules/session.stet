@@ -8,8 +8,8 @@ import ./gait { Gait, read_gait }
 import ./nudge
 import ./setup { Knob, Setup, Slope }
 import ./toy { Toy, hand_work, slope_work }
-import ./walk { Walk }
-import ./walker { Walker, tick_seconds, ticks_a_second }
+import ./walk { Walk, most_ticks_a_step }
+import ./walker { Walker, tick_seconds }
 
 // What a session knows of a landing and its Walk doesn't: where the knobs had been put, the count
 // of ticks that says when each next moves, and the gait that the caption named. A Walk does without

@@ -5,7 +5,10 @@ import ./setup { Setup }
 import ./mechanics { Motion }
 import ./toy { Toy, hand_work, is_paid_for, slope_work }
 import ./trackway { Trackway }
-import ./walker { Fall, Walker, foot_comes_down }
+import ./walker { Fall, Walker, foot_comes_down, ticks_a_second }
+
+// Whatever walks a toy in private gives up once it has teetered on one foot for ten seconds.
+pub const most_ticks_a_step = 10 * ticks_a_second
 
 // A toy stalls if it's so nearly at rest that it can't pay for its next move. That has been seen
 // only as a foot comes down, which leaves it standing on both.
@@ -215,8 +218,7 @@ pub fn Walk.take_step(edit self) -> Bool {
 
   count = @print_count()
 
-  // A toy that has teetered on one foot for ten seconds isn't walking.
-  for _ in 0..10 * walker.ticks_a_second {
+  for _ in 0..most_ticks_a_step {
     @tick()
     if @ending is not none { return false }
     if @print_count() > count { return true }

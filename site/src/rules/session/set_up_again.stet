@@ -65,8 +65,8 @@ fn Session.rehearsed(self) -> Session {
 
   var ahead = copy self
 
-  // A saved start could teeter for ever, so it gets ten seconds a step, as in Walk.take_step.
-  for ticks in 0..latest_opening * 10 * ticks_a_second {
+  // A saved start could teeter for ever, so the ticks are counted too.
+  for ticks in 0..latest_opening * most_ticks_a_step {
     invariant ahead.walk.print_count() <= 20 and ahead.ticks == @ticks + ticks
     invariant ahead.is_left_alone_since(self)
 
