@@ -11,15 +11,16 @@ import ./toolbar { Toolbar }
 import ./tracks { TracksPanel }
 
 // Only opening the page, and setting off from the top of the ramp, get fresh clay.
-claim never uses Session.nudged except [play.nudge, play.tilt_for, play.retrace]
-claim never uses Session.retracing except [play.retrace]
+claim never uses Session.nudged except [play.nudge, play.tilt_for, play.set_up_again]
+claim never uses Session.at_start_of except [play.set_up_again]
 claim never uses Session.new except [play.first_session]
 
 // Only its own button takes the walk back.
 claim never uses play.go_back except [look_back.go_back]
 
 // Only laying prints changes the cabinet, so looking back and going back never do.
-claim never uses Storage.set except [play.keep_time, cabinet.try_again]
+claim never uses Storage.set except [play.keep_time, play.set_up_again]
+claim never uses play.set_up_again except [cabinet.set_up_again]
 
 view Page() {
   <main on.keydown={if event.key == "Escape" { hand.cancel() } else { toolbar.hear_key(event) }}>

@@ -1,7 +1,7 @@
 // The shelves that show the casts, one for each gait.
 import ./collection { cast_of }
 import ./play
-import ./rules/cast { Cast, casts_after }
+import ./rules/cast { Cast }
 import ./rules/gait { Gait }
 import ./stage/ramp { print_outline }
 import ./words
@@ -14,11 +14,8 @@ const shelves: List<(Gait, Text)> = [
   (:shuffle, "How little slope can it live on?"),
 ]
 
-fn try_again(cast: Cast) {
-  play.retrace(cast)
-
-  // The walk may open under way, with prints that the clock never laid.
-  collection.collect(casts_after(play.current.walk, 0))
+fn set_up_again(cast: Cast) {
+  play.set_up_again(cast)
   Window.scroll_into_view("stage")
 }
 
@@ -44,7 +41,7 @@ view Shelf(gait: Gait, hint: Str) {
       <Plaster cast={cast}/>
       <h3>{words.gait_name(gait)}</h3>
       <p class="note">"{stride_range(cast)} at {words.degrees(cast.setup.slope)}."</p>
-      <button class="link" aria-label="Set up the {gait.name} again" on.click={try_again(cast)}>
+      <button class="link" aria-label="Set up the {gait.name} again" on.click={set_up_again(cast)}>
         "Set up again"
       </button>
     } else {

@@ -251,7 +251,7 @@ test "the prints that are skipped give the cast that they would have given if wa
 
   // Set up again, this jig passes for a limp from print 11 to print 18, and opens at print 19.
   jig = first_cast(Setup { slope: 74, foot_curve: 126 }, :jig)
-  var watched = Session.retracing(jig)
+  var watched = Session.at_start_of(jig)
   walk_to(edit watched, 18)
   limp = cast_from(watched.walk) else panic("the watched walk gives no cast")
 

@@ -36,15 +36,20 @@ tested claim if @is_looking { @is_paused == @current.is_walking() }
 
 fn first_session() -> Session { Session(Setup {}) }
 
-pub fn nudge() {
-  @current = Session.nudged(@current.wanted)
-  note_new_walk()
+pub fn nudge() { begin_walk(Session.nudged(@current.wanted)) }
+
+pub fn set_up_again(cast: Cast) {
+  begin_walk(Session.set_up_again(cast))
+
+  // The walk may open under way, with prints that the clock never laid.
+  collect_casts_after(0)
 }
 
-pub fn retrace(cast: Cast) {
+fn begin_walk(take session: Session) {
+  proved require session.is_walking()
   claim @current.is_walking() and not @is_paused and @looking_at is none and @pace == old @pace
 
-  @current = Session.showing(cast)
+  @current = session
   note_new_walk()
 }
 
@@ -52,6 +57,9 @@ fn note_new_walk() {
   @looking_at = none
   @is_paused = false
 }
+
+// Hands the cabinet the casts that were due at the prints after the first `seen`.
+fn collect_casts_after(seen: Size) { collection.collect(casts_after(@current.walk, seen)) }
 
 // The place after the last print is "Now".
 pub fn look_at(place: Int) {
@@ -85,7 +93,7 @@ pub fn go_back() {
 // Flicking a toy that hasn't set off yet is one more way to nudge it.
 pub fn flick(impulse: F64) {
   claim if old @current.walk.print_count() > 0 { nudge never called }
-  claim retrace never called and tilt_for never called and go_back never called
+  claim set_up_again never called and tilt_for never called and go_back never called
   claim if old @looking_at is not none {
     identical(@current, old @current) and @is_paused == old @is_paused
   }
@@ -153,7 +161,7 @@ task keep_time {
 
     // A hidden tab gets no frames, so a long gap counts as a short one.
     @current.pass(min(now - last_frame, 250.0) / 1000.0 * @pace.rate)
-    collection.collect(casts_after(@current.walk, seen))
+    collect_casts_after(seen)
     last_frame = now
   }
 }

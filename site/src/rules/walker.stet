@@ -23,7 +23,7 @@ pub data Walker {
   foot: Int = 0,
   motion: Motion,
   // How its energy is rounded depends on how far it has come, and that can alter a move. So a toy
-  // that retraces an earlier walk counts on from where that one had got to, in millimeters.
+  // that repeats an earlier walk counts on from where that one had got to, in millimeters.
   head_start: Int = 0,
 }
 

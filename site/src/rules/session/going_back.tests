@@ -48,7 +48,7 @@ test "a toy that fell as it landed meets that very end if it's taken back there"
   }
 
   start = cast.Start { motion, at: 0 }
-  var session = Session.retracing(Cast { gait: :jig, setup: Setup {}, strides: [], start })
+  var session = Session.at_start_of(Cast { gait: :jig, setup: Setup {}, strides: [], start })
   session.pass(tick_seconds)
   expect session.walk.print_count() == 1 and session.walk.fall() is not none
   expect session.as_at(1) == session

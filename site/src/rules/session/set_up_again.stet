@@ -4,27 +4,11 @@ part of session
 // A cast that's set up again may open as late as this print.
 const latest_opening = 20
 
-// A session whose toy has just set off over fresh clay, to lay this cast's strides again.
-pub fn Session.retracing(cast: Cast) -> Session {
-  claim result.is_walking() and result.walk.is_fresh()
-  claim result.wanted == cast.setup and result.walk.setup() == cast.setup
-  claim if cast.start is some(start) {
-    identical(result.walk.toy.walker, Walker {
-      setup: cast.setup,
-      motion: start.motion,
-      head_start: start.at,
-    })
-  }
-
-  start = cast.start else return Session.nudged(cast.setup)
-  walk = Walk(cast.setup, start.motion, head_start: start.at)
-  Session { wanted: cast.setup, walk, has_started: true }
-}
-
-// The same walk, opened at a print where the caption names the cast's waddle, limp or jig. The name
-// still has to be read from the prints, so if none has it, the walk opens on fresh clay.
-pub fn Session.showing(cast: Cast) -> Session {
-  spec fresh = Session.retracing(cast)
+// The walk that lays a cast's strides again, opened at a print where the caption names its waddle,
+// limp or jig. The name still has to be read from the prints, so if none has it, the walk opens on
+// fresh clay.
+pub fn Session.set_up_again(cast: Cast) -> Session {
+  spec fresh = Session.at_start_of(cast)
   spec prints = result.walk.trackway.prints
   claim result.is_walking() and prints.size <= 20
   claim result.wanted == cast.setup and result.walk.setup() == cast.setup
@@ -46,11 +30,28 @@ pub fn Session.showing(cast: Cast) -> Session {
   claim result.walk.toy.from_hand == fresh.walk.toy.from_hand
   claim result.walk.touched_at == 0 and result.walk.touched_steps.is_empty()
 
-  start = Session.retracing(cast)
+  start = Session.at_start_of(cast)
   if cast.start is none or cast.gait is not :waddle | :limp | :jig { return start }
   rehearsal = start.rehearsed()
   number = rehearsal.opening_for(cast.gait) else return start
   rehearsal.as_at(number)
+}
+
+// That walk before its first step, with the toy just set off over fresh clay.
+pub fn Session.at_start_of(cast: Cast) -> Session {
+  claim result.is_walking() and result.walk.is_fresh()
+  claim result.wanted == cast.setup and result.walk.setup() == cast.setup
+  claim if cast.start is some(start) {
+    identical(result.walk.toy.walker, Walker {
+      setup: cast.setup,
+      motion: start.motion,
+      head_start: start.at,
+    })
+  }
+
+  start = cast.start else return Session.nudged(cast.setup)
+  walk = Walk(cast.setup, start.motion, head_start: start.at)
+  Session { wanted: cast.setup, walk, has_started: true }
 }
 
 // A copy that has been walked in private to its twentieth print, if it gets that far.

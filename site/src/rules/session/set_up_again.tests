@@ -5,8 +5,8 @@ import ../helpers { cast_from, first_cast, random_setup, walk_to }
 import ../mechanics { Motion, Pair }
 
 // Saves a cast, loads it, sets it up and looks for its strides among the first ten prints.
-fn expect_to_be_retraced(cast: Cast) {
-  session = Session.retracing(json.decode<Cast>(json.encode(cast)))
+fn expect_its_strides_again(cast: Cast) {
+  session = Session.at_start_of(json.decode<Cast>(json.encode(cast)))
   var walk = copy session.walk
   while walk.print_count() < 10 and walk.take_step() {}
   laid = walk.trackway.prints
@@ -15,17 +15,17 @@ fn expect_to_be_retraced(cast: Cast) {
   }
 
   expect walk.setup() == cast.setup and walk.toy.from_hand == session.walk.toy.walker.energy().held
-  expect_to_be_shown(json.decode<Cast>(json.encode(cast)))
+  expect_to_open_as_if_watched(json.decode<Cast>(json.encode(cast)))
 }
 
 // Compares the walk as it opens with one that's watched from its first step.
-fn expect_to_be_shown(cast: Cast) {
-  var shown = Session.showing(cast), watched = Session.retracing(cast)
-  opening = shown.walk.print_count()
+fn expect_to_open_as_if_watched(cast: Cast) {
+  var opened = Session.set_up_again(cast), watched = Session.at_start_of(cast)
+  opening = opened.walk.print_count()
   walk_to(edit watched, opening)
-  expect shown == watched and shown.is_walking() and opening <= 20
+  expect opened == watched and opened.is_walking() and opening <= 20
 
-  is_named = read_gait(shown.walk.trackway.prints, 0).gait == cast.gait
+  is_named = read_gait(opened.walk.trackway.prints, 0).gait == cast.gait
   walk_to(edit watched, 20)
   is_ever_named = any number in 1..=watched.walk.print_count() {
     watched.gait_at(number) == cast.gait
@@ -37,9 +37,9 @@ fn expect_to_be_shown(cast: Cast) {
     else => expect opening == 0
   }
 
-  walk_to(edit shown, 40)
+  walk_to(edit opened, 40)
   walk_to(edit watched, 40)
-  expect shown == watched
+  expect opened == watched
 }
 
 test "however a cast was come by, setting it up again lays its strides" (seed: u64) {
@@ -50,19 +50,19 @@ test "however a cast was come by, setting it up again lays its strides" (seed: u
     if dice.below(3) == 0 { session.flick(0.02 * (dice.float() - 0.5)) }
     session.pass(10.0 + 15.0 * dice.float())
     cast = cast_from(session.walk) else continue
-    expect_to_be_retraced(cast)
+    expect_its_strides_again(cast)
 
     // A walk that began from a cast can be cast in its turn.
-    if dice.below(2) == 0 { session = Session.retracing(cast) }
+    if dice.below(2) == 0 { session = Session.at_start_of(cast) }
   }
 }
 
-test "a cast is retraced exactly, even where the toy's energy was rounded" {
+test "a cast is walked again exactly, even where the toy's energy was rounded" {
   var dice = random.new(each(1824, 4156, 5483, 6002)), walk = nudge.nudged(random_setup(edit dice))
   var casts = 0
   while walk.print_count() < 66 and walk.take_step() {
     cast = cast_from(walk) else continue
-    var again = Session.retracing(json.decode<Cast>(json.encode(cast))).walk
+    var again = Session.at_start_of(json.decode<Cast>(json.encode(cast))).walk
     for _ in 0..8 + walk.print_count() % 2 { expect again.take_step() }
     expect again.toy.walker.motion == walk.toy.walker.motion
     casts += 1
@@ -81,16 +81,16 @@ test "a saved start that was edited by hand can't make the toy panic" (seed: u64
 
   start = Start { motion, at: dice.below(2) * 1_000_000_000_000 }
   cast = Cast { gait: :jig, setup: random_setup(edit dice), strides: [], start }
-  var session = Session.retracing(cast)
+  var session = Session.at_start_of(cast)
   session.pass(5.0)
-  expect session.walk.toy.lost >= 0 and Session.showing(cast).is_walking()
+  expect session.walk.toy.lost >= 0 and Session.set_up_again(cast).is_walking()
 }
 
 test "a waddle, a limp and a jig open at the first print that can name them" {
   (slope, gait, opening) = each((44, Gait.waddle, 6), (64, Gait.limp, 8), (69, Gait.jig, 20))
   cast = first_cast(Setup { slope }, gait)
-  expect Session.showing(cast).walk.print_count() == opening
-  expect_to_be_retraced(cast)
+  expect Session.set_up_again(cast).walk.print_count() == opening
+  expect_its_strides_again(cast)
 }
 
 test "a scramble, a shuffle and a cast with no start open on fresh clay" {
@@ -98,15 +98,15 @@ test "a scramble, a shuffle and a cast with no start open on fresh clay" {
     first_cast(Setup { slope: 72 }, :scramble),
     first_cast(Setup { slope: 0 }, :shuffle),
   ] {
-    expect Session.showing(cast) == Session.retracing(cast)
+    expect Session.set_up_again(cast) == Session.at_start_of(cast)
   }
 
   startless = Cast { ..first_cast(Setup {}, :waddle), start: none }
-  expect Session.showing(startless) == Session.nudged(Setup {})
+  expect Session.set_up_again(startless) == Session.nudged(Setup {})
 }
 
 test "a jig that's named early and then lost opens where its name comes back to stay" {
-  var session = Session.showing(first_cast(Setup { slope: 57, left_weight: 295 }, :jig))
+  var session = Session.set_up_again(first_cast(Setup { slope: 57, left_weight: 295 }, :jig))
   expect session.walk.print_count() == 20
   walk_to(edit session, 40)
   expect session.gait_at(12) == :jig and session.gait_at(19) == :settling
@@ -122,15 +122,15 @@ test "a jig whose first twenty prints don't repeat as one opens on fresh clay" {
   )
 
   cast = first_cast(setup, :jig)
-  expect Session.showing(cast) == Session.retracing(cast)
-  expect_to_be_retraced(cast)
+  expect Session.set_up_again(cast) == Session.at_start_of(cast)
+  expect_its_strides_again(cast)
 }
 
 test "a saved start that balances for ever opens on fresh clay" {
   start = Start { motion: Motion {}, at: 0 }
   cast = Cast { gait: :waddle, setup: Setup { slope: 0 }, strides: [], start }
-  var session = Session.showing(cast)
-  expect session == Session.retracing(cast)
+  var session = Session.set_up_again(cast)
+  expect session == Session.at_start_of(cast)
   session.pass(300.0)
   expect session.is_walking() and session.walk.print_count() == 0
 }
