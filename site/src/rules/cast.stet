@@ -23,6 +23,9 @@ pub data Start { motion: Motion, at: Int }
 pub data Cast { gait: Gait, setup: Setup, strides: List<Stride>, start: Start? = none }
 pub Cast is Json
 
+// What the prints alone give of a cast: a gait that has lasted, and its last eight strides.
+data LastingGait { gait: Gait, strides: List<Stride> }
+
 // The gait has had this name at each of the last eight prints, and no hand has touched the toy for
 // sixteen.
 spec fn has_lasted(gait: Gait, prints: [Print], touched_at: Size) -> Bool {
@@ -35,21 +38,20 @@ spec fn has_lasted(gait: Gait, prints: [Print], touched_at: Size) -> Bool {
 }
 
 // A toy on its way from one gait to another can pass through a third, which doesn't count.
-fn take_cast(prints: [Print], touched_at: Size, setup: Setup) -> Cast? {
+fn lasting_gait(prints: [Print], touched_at: Size) -> LastingGait? {
   claim (result is not none) == has_lasted(read_gait(prints, touched_at).gait, prints, touched_at)
-  claim if result is some(cast) {
-    cast.gait == read_gait(prints, touched_at).gait and cast.gait.fits(prints)
+  claim if result is some(lasting) {
+    lasting.gait == read_gait(prints, touched_at).gait and lasting.gait.fits(prints)
   }
 
-  claim if result is some(cast) {
-    cast.setup == setup
-      and cast.strides.size == 8
-      and every i in 0..8 { cast.strides[i] == prints[prints.size - 8 + i].stride }
+  claim if result is some(lasting) {
+    lasting.strides.size == 8
+      and every i in 0..8 { lasting.strides[i] == prints[prints.size - 8 + i].stride }
   }
 
   // Someone who measures the cast of a waddle or a limp finds that each foot keeps its stride.
-  claim if result is some(cast) and cast.gait is :waddle | :limp {
-    every i in 2..cast.strides.size { -3 <= cast.strides[i] - cast.strides[i - 2] <= 3 }
+  claim if result is some(lasting) and lasting.gait is :waddle | :limp {
+    every i in 2..lasting.strides.size { -3 <= lasting.strides[i] - lasting.strides[i - 2] <= 3 }
   }
 
   if prints.size - touched_at < steps_untouched { return none }
@@ -66,15 +68,29 @@ fn take_cast(prints: [Print], touched_at: Size, setup: Setup) -> Cast? {
 
   var strides = List<Stride>()
   for print in latest(prints, prints_in_a_cast) { strides.push(print.stride) }
-  Cast { gait: now, setup, strides }
+  LastingGait { gait: now, strides }
+}
+
+// The start for laying the strides that follow this print. Every walk sets off from its left foot,
+// which lays the even prints, so after an odd one the start is a print earlier.
+fn start_for_strides_after(walk: Walk, number: Int) -> Start {
+  left_print = if number % 2 == 0 { number } else { number - 1 }
+  landed = walk.landings[left_print - 1].toy.walker
+  Start { motion: landed.motion, at: landed.head_start + landed.foot }
 }
 
 // The cast that was due as this print landed, whatever has happened since.
 pub fn cast_at(walk: Walk, number: Int) -> Cast? {
   require 1 <= number <= walk.print_count()
   spec then = walk.as_at(number)
-  claim take_cast(then.trackway.prints, then.touched_at, then.setup())
-    == if result is some(cast) { some(Cast { ..cast, start: none }) } else { none }
+  claim lasting_gait(then.trackway.prints, then.touched_at)
+    == if result is some(cast) {
+      some(LastingGait { gait: cast.gait, strides: cast.strides })
+    } else {
+      none
+    }
+
+  claim if result is some(cast) { cast.setup == then.setup() }
 
   // It starts eight or nine prints back, with this setup, and no hand has touched the toy since.
   claim if result is some(cast) {
@@ -90,11 +106,9 @@ pub fn cast_at(walk: Walk, number: Int) -> Cast? {
   }
 
   last = walk.landings[number - 1]
-  cast = try take_cast(walk.trackway.prints[..number], last.touched_at, last.toy.walker.setup)
-
-  // The left foot lays the even prints.
-  landed = walk.landings[(number - prints_in_a_cast) / 2 * 2 - 1].toy.walker
-  Cast { ..cast, start: Start { motion: landed.motion, at: landed.head_start + landed.foot } }
+  LastingGait { gait, strides } = try lasting_gait(walk.trackway.prints[..number], last.touched_at)
+  start = start_for_strides_after(walk, number - prints_in_a_cast)
+  Cast { gait, setup: last.toy.walker.setup, strides, start }
 }
 
 // The casts that were due at the prints after the first `seen`, of which one frame can lay several.
