@@ -4,7 +4,10 @@ import ./trackway { Print, latest }
 // Two strides count as the same if they're within this many millimeters.
 pub const tolerance = 3
 
-pub type Period = Int where 1 <= it <= 8
+// A pattern that takes more strides than this to come round isn't looked for.
+const longest_period = 8
+
+pub type Period = Int where 1 <= it <= longest_period
 
 // Shorter strides than this can dwindle away to nothing without ever leaving the tolerance.
 pub const shortest_full_stride = 80
@@ -13,6 +16,11 @@ pub const shortest_full_stride = 80
 // don't repeat, don't merely dwindle, and one foot's recent ones differ by this many millimeters.
 const steps_to_settle = 24
 const scramble_spread = 15
+
+// How many of the latest strides are looked at: for a full one, for a lunge, and for that spread.
+const shuffle_window = 8
+const lunge_window = 10
+const spread_window = 12
 
 pub type Gait = settling | shuffle | waddle | limp | jig | scramble
 
@@ -29,20 +37,6 @@ pub spec fn repeats_every(period: Period, prints: [Print]) -> Bool {
     every earlier in first..later {
       (later - earlier) % period != 0 or -3 <= prints[later].stride - prints[earlier].stride <= 3
     }
-  }
-}
-
-// Among the last eight strides, each is longer than both of its neighbors, or shorter than both.
-spec fn goes_long_and_short(prints: [Print]) -> Bool {
-  prints.size >= 8 and every i in prints.size - 7..prints.size - 1 {
-    (before, stride, after) = (prints[i - 1].stride, prints[i].stride, prints[i + 1].stride)
-    stride > max(before, after) or stride < min(before, after)
-  }
-}
-
-spec fn changes_at_every_step(prints: [Print]) -> Bool {
-  prints.size >= 8 and every i in prints.size - 7..prints.size {
-    (prints[i].stride - prints[i - 1].stride).abs() > 3
   }
 }
 
@@ -107,20 +101,11 @@ fn outstrides(prints: [Print], period: Period, long_beat: Int, short_beat: Int) 
   }
 }
 
-proof fn wide_pairs_are_distinct(prints: [Print]) {
-  require repeats_every(2, prints) and changes_at_every_step(prints)
-  claim has_distinct_beats(prints, 2)
-
-  recent = latest(prints, 8)
-  prove every i in 0..8 { recent[i].stride == prints[prints.size - 8 + i].stride }
-  prove outstrides(recent, 2, 0, 1) or outstrides(recent, 2, 1, 0)
-}
-
 fn shortest_period(prints: [Print]) -> Period? {
   claim if result is some(period) { is_pattern(period, prints) }
   claim every shorter in 1..(result else 9) { not is_pattern(shorter, prints) }
 
-  for period in 1..=8 {
+  for period in 1..=longest_period {
     if repeats(prints, period) and has_distinct_beats(prints, period) { return period }
   }
 
@@ -135,51 +120,26 @@ table gait_with(period: Period) -> Gait {
 
 // `touched_at` is how many of the prints were there when a hand last touched the toy.
 pub fn read_gait(prints: [Print], touched_at: Size) -> Reading {
-  claim if result.period is some(period) { repeats_every(period, prints) }
-  claim (result.gait is :waddle | :limp | :jig) == (result.period is not none)
   claim result.gait.fits(prints)
 
-  // The period goes with the name, and no shorter one would do.
+  // Gait.fits says nothing of the period, which goes with the name. No shorter one would do.
+  claim if result.period is some(period) { repeats_every(period, prints) }
+  claim (result.gait is :waddle | :limp | :jig) == (result.period is not none)
   claim (result.gait == :waddle) == (result.period == 1)
   claim (result.gait == :limp) == (result.period == 2)
   claim every shorter in 1..(result.period else 1) { not is_pattern(shorter, prints) }
 
-  // Even steps are never called a limp or a jig, and nor is a limp called a jig.
-  claim if result.gait == :waddle { repeats_every(1, prints) }
-  claim if result.gait == :limp { repeats_every(2, prints) and not repeats_every(1, prints) }
-  claim if result.gait == :jig { not repeats_every(1, prints) and not is_pattern(2, prints) }
-
-  // A limp's steps are long and short by turns, all through the strides that it's named from.
-  claim if result.gait == :limp { goes_long_and_short(prints) }
-
-  // One full stride among the last eight is enough to rule out a shuffle.
-  claim (result.gait == :shuffle) == are_tiny(prints)
-
-  // A scrambling toy has been left alone for a while, and isn't just running down: one of its feet
-  // has lately reached further than it did the time before.
+  // Nor does it tell a scramble from settling. A scrambling toy has been left alone for a while,
+  // and isn't just running down: one of its feet has lately reached further than it did the time
+  // before.
   claim if result.gait == :scramble {
     prints.size - touched_at >= 24
       and any i in prints.size - 10..prints.size { prints[i].stride > prints[i - 2].stride }
   }
 
-  // A pattern with a full stride in it is never missed.
-  claim every period in 1..=8 {
-    if is_pattern(period, prints) and not are_tiny(prints) { result.period is not none }
-  }
-
-  // So even steps are a waddle, and steps that repeat in pairs over 3 mm apart are a limp.
-  claim if result.gait != :shuffle and repeats_every(1, prints) { result.gait == :waddle }
-  claim if result.gait != :shuffle and repeats_every(2, prints) and changes_at_every_step(prints) {
-    result.gait == :limp
-  }
-
   if prints.is_empty() { return Reading { gait: :settling } }
-  if latest(prints, 8).all(print => print.stride < shortest_full_stride) {
+  if latest(prints, shuffle_window).all(print => print.stride < shortest_full_stride) {
     return Reading { gait: :shuffle }
-  }
-
-  proof if repeats_every(2, prints) and changes_at_every_step(prints) {
-    wide_pairs_are_distinct(prints)
   }
 
   if shortest_period(prints) is some(period) { return Reading { gait: gait_with(period), period } }
@@ -194,12 +154,12 @@ pub fn looks_scrambled(prints: [Print]) -> Bool {
     any i in max(prints.size - 10, 2)..prints.size { prints[i].stride > prints[i - 2].stride + 3 }
   }
 
-  has_lunged(prints) and is_uneven(latest(prints, 12))
+  has_lunged(prints) and is_uneven(latest(prints, spread_window))
 }
 
-// Whether one of the last ten strides is clearly longer than that foot's one before.
+// Whether a recent stride is clearly longer than that foot's one before.
 fn has_lunged(prints: [Print]) -> Bool {
-  any i in max(prints.size - 10, 2)..prints.size {
+  any i in max(prints.size - lunge_window, 2)..prints.size {
     prints[i].stride - prints[i - 2].stride > tolerance
   }
 }
@@ -210,4 +170,52 @@ fn is_uneven(prints: [Print]) -> Bool {
       short => long.leg == short.leg and long.stride - short.stride >= scramble_spread
     )
   )
+}
+
+// These all follow from read_gait's claims. They're proved as well, in case Gait.fits is mistaken,
+// or has_distinct_beats, which it shares with the code.
+pub proof fn names_mean_what_they_say(prints: [Print], touched_at: Size) {
+  spec reading = read_gait(prints, touched_at)
+
+  // A limp's steps are long and short by turns, all through the strides that it's named from.
+  claim if reading.gait == :limp { goes_long_and_short(prints) }
+
+  // One full stride among the last eight is enough to rule out a shuffle.
+  claim (reading.gait == :shuffle) == are_tiny(prints)
+
+  // A pattern with a full stride in it is never missed.
+  claim every period in 1..=8 {
+    if is_pattern(period, prints) and not are_tiny(prints) { reading.period is not none }
+  }
+
+  // So even steps are a waddle, and steps that repeat in pairs over 3 mm apart are a limp.
+  claim if reading.gait != :shuffle and repeats_every(1, prints) { reading.gait == :waddle }
+  claim if reading.gait != :shuffle and repeats_every(2, prints) and changes_at_every_step(prints) {
+    reading.gait == :limp
+  }
+
+  if repeats_every(2, prints) and changes_at_every_step(prints) { wide_pairs_are_distinct(prints) }
+}
+
+// Among the last eight strides, each is longer than both of its neighbors, or shorter than both.
+spec fn goes_long_and_short(prints: [Print]) -> Bool {
+  prints.size >= 8 and every i in prints.size - 7..prints.size - 1 {
+    (before, stride, after) = (prints[i - 1].stride, prints[i].stride, prints[i + 1].stride)
+    stride > max(before, after) or stride < min(before, after)
+  }
+}
+
+spec fn changes_at_every_step(prints: [Print]) -> Bool {
+  prints.size >= 8 and every i in prints.size - 7..prints.size {
+    (prints[i].stride - prints[i - 1].stride).abs() > 3
+  }
+}
+
+proof fn wide_pairs_are_distinct(prints: [Print]) {
+  require repeats_every(2, prints) and changes_at_every_step(prints)
+  claim has_distinct_beats(prints, 2)
+
+  recent = latest(prints, 8)
+  prove every i in 0..8 { recent[i].stride == prints[prints.size - 8 + i].stride }
+  prove outstrides(recent, 2, 0, 1) or outstrides(recent, 2, 1, 0)
 }
