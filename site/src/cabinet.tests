@@ -303,7 +303,7 @@ test "a waddle isn't cast until the hand has left it alone" {
   tab.click("Nudge")
   wait(2s)
 
-  // One notch is too little to upset the strides.
+  // One millimeter is too little to upset the strides.
   tab.type("Tail's bead", "241")
   wait(2s)
   expect verdict(tab) == "Waddle" and casts_found(tab) == "0 of 5 found"

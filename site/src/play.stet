@@ -72,7 +72,7 @@ pub fn look_at(place: Int) {
   }
 
   @looking_at = place
-  @is_paused = @current.is_walking()
+  pause_if_walking()
 }
 
 // Makes the print that's being looked at the present.
@@ -87,8 +87,12 @@ pub fn go_back() {
   number = @looking_at else return
   @current = @current.as_at(number)
   @looking_at = none
-  @is_paused = @current.is_walking()
+  pause_if_walking()
 }
+
+// A toy whose walk has ended has nothing to resume, so it never counts as paused. Its button would
+// say "Resume" otherwise.
+fn pause_if_walking() { @is_paused = @current.is_walking() }
 
 // Flicking a toy that hasn't set off yet is one more way to nudge it.
 pub fn flick(impulse: F64) {

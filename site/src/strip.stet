@@ -2,10 +2,12 @@
 import widgets/list_keys
 import ./play
 import ./rules/story { Stretch, stretches }
-import ./tip { Part, Tip }
+import ./tip { Spot, Tip }
 import ./words
 
 live all = stretches(play.current)
+
+// Each of these gets a notch.
 live touched_steps = play.current.walk.touched_steps
 
 fn label_of(stretch: Stretch) -> Text {
@@ -27,7 +29,7 @@ pub view Strip() {
 
   <div class="strip" role="toolbar" aria-label="The story of the walk">
     for i, stretch in @all {
-      (part, label) = (Part.stretch(stretch.first), label_of(stretch))
+      (spot, label) = (Spot.stretch(stretch.first), label_of(stretch))
       <button
         class="plain stretch"
         class.tumble={stretch.name == :before_tumble}
@@ -37,25 +39,25 @@ pub view Strip() {
         style.flex-grow={stretch.last - stretch.first + 1}
         on.click={play.look_at(stretch.first)}
         on.keydown={move_focus(event, i)}
-        on.pointerenter={tip.point_at(part, event)}
-        on.pointerleave={tip.leave(part)}
-        on.focus={tip.focus(part)}
-        on.blur={tip.leave(part)}
+        on.pointerenter={tip.point_at(spot, event)}
+        on.pointerleave={tip.leave(spot)}
+        on.focus={tip.focus(spot)}
+        on.blur={tip.leave(spot)}
       ></button>
-      if tip.shown == part { <Tip part={part} label={label}/> }
+      if tip.labeled == spot { <Tip spot={spot} label={label}/> }
     }
     <div style.--prints={max(play.print_count, 1)}>
       for step in @touched_steps {
-        (part, label) = (Part.notch(step), "Touched in step {step.with_commas()}")
+        (spot, label) = (Spot.notch(step), "Touched in step {step.with_commas()}")
         <span
           class="notch"
           role="img"
           aria-label={label}
           style.--print={step}
-          on.pointerenter={tip.point_at(part, event)}
-          on.pointerleave={tip.leave(part)}
+          on.pointerenter={tip.point_at(spot, event)}
+          on.pointerleave={tip.leave(spot)}
         ></span>
-        if tip.shown == part { <Tip part={part} label={label}/> }
+        if tip.labeled == spot { <Tip spot={spot} label={label}/> }
       }
       if play.looking_at is some(number) { <span class="cursor" style.--print={number}></span> }
     </div>

@@ -33,33 +33,39 @@ pub data Motion { angles: Pair = Pair {}, rates: Pair = Pair {} }
 pub Motion is vector
 
 // How a rigid part's mass lies about the hip: the sums of mass × distance and mass × distance².
-data Part { moment: F64, inertia: F64 }
+data MassSpread { moment: F64, inertia: F64 }
 
 // The toy as the equations see it, while it stands on one particular leg.
-pub type Machine { stance: Part, swing: Part, body: Part, foot_radius: F64, pull: Vector }
+pub type Machine {
+  stance: MassSpread,
+  swing: MassSpread,
+  body: MassSpread,
+  foot_radius: F64,
+  pull: Vector,
+}
 
 pub fn meters(millimeters: Int) -> F64 { F64(millimeters) / 1000.0 }
 
 pub fn Machine.new(setup: Setup, stance: Leg) -> Machine {
   slope = setup.slope_degrees().to_radians()
   Machine {
-    stance: leg_part(meters(setup.get(stance.weight()))),
-    swing: leg_part(meters(setup.get(stance.other().weight()))),
-    body: body_part(meters(setup.tail_weight)),
+    stance: leg_spread(meters(setup.get(stance.weight()))),
+    swing: leg_spread(meters(setup.get(stance.other().weight()))),
+    body: body_spread(meters(setup.tail_weight)),
     foot_radius: meters(setup.foot_curve),
     pull: Vector { x: slope.sin(), y: -slope.cos() } * gravity,
   }
 }
 
-fn leg_part(weight_at: F64) -> Part {
-  Part {
+fn leg_spread(weight_at: F64) -> MassSpread {
+  MassSpread {
     moment: leg_mass * leg_length / 2.0 + leg_weight_mass * weight_at,
     inertia: leg_mass * leg_length * leg_length / 3.0 + leg_weight_mass * weight_at * weight_at,
   }
 }
 
-fn body_part(weight_at: F64) -> Part {
-  Part {
+fn body_spread(weight_at: F64) -> MassSpread {
+  MassSpread {
     moment: tail_weight_mass * (tail_balance - weight_at),
     inertia: body_inertia + tail_weight_mass * weight_at * weight_at,
   }

@@ -72,8 +72,8 @@ fn Session.tick(edit self) {
     @walk.toy.from_hand == old @walk.toy.from_hand and @walk.setup() == @wanted
   }
 
-  // The hand is credited with just the work of that notch, and the toy gains no more than that and
-  // what the slope gives.
+  // The hand is credited with just the work of that increment, and the toy gains no more than that
+  // and what the slope gives.
   spec was = old @walk.toy.walker
   claim is_eased(was.setup, @walk.setup(), @wanted)
   claim @walk.toy.from_hand
@@ -84,7 +84,7 @@ fn Session.tick(edit self) {
   claim @walk.toy.lost >= old @walk.toy.lost
 
   // Going back to a print that this lays gives the session that it leaves, with no time owed.
-  claim @continues(old self) and @walk.is_notched_from(old @walk, @walk.setup() != was.setup)
+  claim @continues(old self) and @walk.records_touch_since(old @walk, @walk.setup() != was.setup)
   claim if @walk.print_count() > old @walk.print_count() {
     identical(@as_at(@walk.print_count()), Session { ..self, seconds_owed: 0.0 })
   }
@@ -119,7 +119,7 @@ pub fn Session.pass(edit self, seconds: F64) {
   // The hand does nothing unless it has been asked to move a knob.
   claim if old @walk.setup() == old @wanted { @walk.toy.from_hand == old @walk.toy.from_hand }
 
-  // Even then, it only moves the knobs a notch at a time, and never pushes the toy along.
+  // Even then, it only moves the knobs an increment at a time, and never pushes the toy along.
   claim never uses Toy.new
   claim before Toy.handle(held, moved) {
     identical(moved, Walker { ..held.walker, setup: moved.setup })
@@ -169,7 +169,7 @@ pub fn Session.turn(edit self, knob: Knob, value: Int) {
 
 pub fn Session.flick(edit self, impulse: F64) {
   claim @walk.trackway == old @walk.trackway and @continues(old self)
-  claim @walk.is_notched_from(old @walk, @has_started)
+  claim @walk.records_touch_since(old @walk, @has_started)
   spec was = old @walk.toy.walker
   claim identical(@walk.toy.walker, if old @is_walking() { was.flicked(impulse) } else { was })
   claim @walk.toy.from_hand == old @walk.toy.from_hand + hand_work(was, @walk.toy.walker)

@@ -169,7 +169,7 @@ pub fn Walk.as_at(self, number: Int) -> Walk {
 }
 
 // A touch before the walk's end adds the step that's under way, and nothing else adds or loses one.
-pub spec fn Walk.is_notched_from(self, earlier: Walk, was_touched: Bool) -> Bool {
+pub spec fn Walk.records_touch_since(self, earlier: Walk, was_touched: Bool) -> Bool {
   every step: Int {
     is_new = was_touched and earlier.ending is none and step == earlier.print_count() + 1
     @touched_steps.has(step) == (is_new or earlier.touched_steps.has(step))
@@ -182,7 +182,7 @@ pub fn Walk.flick(edit self, impulse: F64) {
   claim @toy.from_hand == old @toy.from_hand + hand_work(was, @toy.walker)
   claim identical(@toy.walker, if old @ending is none { was.flicked(impulse) } else { was })
   claim if old @ending is none { @touched_at == @print_count() }
-  claim @continues(old self) and @is_notched_from(old self, true)
+  claim @continues(old self) and @records_touch_since(old self, true)
 
   if @ending is not none { return }
   @toy.handle(@toy.walker.flicked(impulse))
@@ -196,7 +196,7 @@ pub fn Walk.adjust(edit self, setup: Setup) {
   claim @toy.from_hand == old @toy.from_hand + hand_work(was, @toy.walker)
   claim identical(@toy.walker, Walker { ..was, setup })
   claim @touched_at == if setup == was.setup { old @touched_at } else { @print_count() }
-  claim @continues(old self) and @is_notched_from(old self, setup != was.setup)
+  claim @continues(old self) and @records_touch_since(old self, setup != was.setup)
 
   if setup == @setup() { return }
   @note_touch()

@@ -38,13 +38,13 @@ pub fn drag(event: PointerEvent, millimeters_a_pixel: F64) {
   if held.pointer != event.id { return }
   moved = (Vector { x: event.client_x, y: event.client_y } - held.from) * millimeters_a_pixel
   if held.part is :knob(knob) {
-    play.turn(knob, held.first_value + notches(knob, moved).round().to_int_clamped(-999, 999))
+    play.turn(knob, held.first_value + increments(knob, moved).round().to_int_clamped(-999, 999))
   }
 
   @hold = Hold { ..held, moved }
 }
 
-fn notches(knob: Knob, moved: Vector) -> F64 {
+fn increments(knob: Knob, moved: Vector) -> F64 {
   match knob {
     // The ramp's handle rises 2 mm for each tenth of a degree.
     :slope => -moved.y / 2.0

@@ -5,7 +5,7 @@
 .trestle { fill: none; stroke: #6f4b29; stroke-width: 26 }
 .grain { fill: none; stroke: #9d6f3c; stroke-width: 3 }
 .grit { stroke: #b2613a; stroke-width: 5; stroke-linecap: round }
-.notches { stroke: #4b2e15; stroke-width: 16; stroke-dasharray: 4 96 }
+.graduations { stroke: #4b2e15; stroke-width: 16; stroke-dasharray: 4 96 }
 .start-line { stroke: var(--clay-light); stroke-width: 5; stroke-dasharray: 12 9 }
 .lip { fill: var(--clay-light) }
 .hollow { fill: var(--clay-dark) }

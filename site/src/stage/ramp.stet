@@ -64,7 +64,7 @@ view Trestle(meter: Int) {
   />
 }
 
-// One meter of the plank's side, with its grain and a notch every ten centimeters.
+// One meter of the plank's side, with its grain and a line every ten centimeters.
 view Ruler(meter: Int) {
   <g transform="translate({meter * 1000} 80)">
     <path
@@ -76,7 +76,7 @@ view Ruler(meter: Int) {
       d="M70 -120h8M190 -34h12M330 -84h6M480 -126h10M560 -44h6M720 -92h12M880 -32h7M930 -112h6"
     />
     if meter >= 0 {
-      <path class="notches" d="M-2 8 H998"/>
+      <path class="graduations" d="M-2 8 H998"/>
       <text x="10" y="46">"{meter} m"</text>
     }
   </g>

@@ -1,8 +1,9 @@
 // How a walking toy catches up with its knobs.
 part of session
 
-// A sudden change would knock the toy over, so each knob takes this long to move by one.
-table ticks_a_notch(knob: Knob) -> Int {
+// An increment is a knob's smallest move, of 1 mm or 0.1°. A sudden change would knock the toy
+// over, so each takes this long.
+table ticks_an_increment(knob: Knob) -> Int {
   :slope                        => 8
   :left_weight or :right_weight => 2
   :foot_curve                   => 3
@@ -12,20 +13,20 @@ table ticks_a_notch(knob: Knob) -> Int {
 fn Session.eased_setup(self) -> Setup {
   claim every knob: Knob {
     now = @walk.setup().get(knob)
-    is_due = @ticks % ticks_a_notch(knob) == 0
+    is_due = @ticks % ticks_an_increment(knob) == 0
     result.get(knob) == if is_due { @wanted.get(knob).clamp(now - 1, now + 1) } else { now }
   }
 
   var eased = @walk.setup()
   for knob in Knob.all {
-    notch = (@wanted.get(knob) - eased.get(knob)).clamp(-1, 1)
-    if @ticks % ticks_a_notch(knob) == 0 { eased.set(knob, eased.get(knob) + notch) }
+    increment = (@wanted.get(knob) - eased.get(knob)).clamp(-1, 1)
+    if @ticks % ticks_an_increment(knob) == 0 { eased.set(knob, eased.get(knob) + increment) }
   }
 
   eased
 }
 
-// No knob has moved, except by one notch toward where it's wanted.
+// No knob has moved, except by one increment toward where it's wanted.
 spec fn is_eased(from: Setup, to: Setup, wanted: Setup) -> Bool {
   every knob: Knob {
     to.get(knob) == from.get(knob)
@@ -35,8 +36,8 @@ spec fn is_eased(from: Setup, to: Setup, wanted: Setup) -> Bool {
 
 // How many more ticks a walking toy needs to catch up with this knob.
 spec fn Session.ticks_to_go(self, knob: Knob) -> Int {
-  notches = (@wanted.get(knob) - @walk.setup().get(knob)).abs()
-  max(notches * ticks_a_notch(knob) - @ticks % ticks_a_notch(knob), 0)
+  increments = (@wanted.get(knob) - @walk.setup().get(knob)).abs()
+  max(increments * ticks_an_increment(knob) - @ticks % ticks_an_increment(knob), 0)
 }
 
 // Session.pass counts this down, so a knob arrives within 640 ticks of being turned.

@@ -19,7 +19,7 @@ test "the longest way that a knob can be eased takes 640 ticks" {
   expect session.walk.setup() == session.wanted
 }
 
-test "a notch costs the hand under 5 millijoules, and the ticks between cost it nothing" {
+test "an increment costs the hand under 5 millijoules, and the ticks between cost it nothing" {
   var session = Session.nudged(Setup {})
   knob = Knob.all[each(0..5)]
   session.turn(knob, Setup {}.get(knob) + each(-15, 15))
