@@ -54,7 +54,7 @@ pub fn Session.is_walking(self) -> Bool { @has_started and @walk.ending is none 
 
 // The gait that the caption named as this print landed.
 pub fn Session.gait_at(self, number: Int) -> Gait {
-  require 1 <= number <= @walk.print_count()
+  proved require 1 <= number <= @walk.print_count()
   claim result
     == read_gait(@walk.trackway.prints[..number], @walk.landings[number - 1].touched_at).gait
   claim result.fits(@walk.trackway.prints[..number])
