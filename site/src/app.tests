@@ -28,6 +28,24 @@ test "the hints and the clay's line last until the first nudge" {
   expect print_tally(tab) == "1 print over 0.3 m"
 }
 
+test "README.md's first waddle and first limp come as it says" {
+  set_time_limit(120s)
+  tab = open_toy()
+  tab.click("Nudge")
+  wait_for_print(tab, 9)
+  expect verdict(tab) == "Finding its feet"
+  wait_for_print(tab, 10)
+  expect (verdict(tab), verdict_detail(tab)) == ("Waddle", "Steady steps of 323 mm.")
+  tab.type("Left leg's weight", "260")
+  tab.click("Nudge from the top")
+  wait_for_print(tab, 12)
+  expect verdict(tab) == "Finding its feet"
+  wait_for_print(tab, 13)
+  expect verdict(tab) == "Limp"
+  wait_for_print(tab, 20)
+  expect verdict_detail(tab) == "A long step of 331 mm, then a short one of 313 mm."
+}
+
 test "it settles into a waddle, and limps once a weight is slid down" {
   set_time_limit(120s)
   tab = open_toy()
