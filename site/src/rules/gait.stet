@@ -7,7 +7,7 @@ pub const tolerance = 3
 // A pattern that takes more strides than this to come round isn't looked for.
 const longest_period = 8
 
-pub type Period = Int where 1 <= it <= longest_period
+pub type Period = Int where 1 <= it <= 8
 
 // Shorter strides than this can dwindle away to nothing without ever leaving the tolerance.
 pub const shortest_full_stride = 80
